@@ -1,0 +1,43 @@
+/* The old survey library: a writer that traces outlines, and a reader that fills cells.
+ *
+ * The grid. x grows to the east and y to the south. Grid points run from 0 to 65535 each way.
+ * Cell (x, y) has point (x, y) as its north-west corner, so cells run from 0 to 65534.
+ *
+ * The file. Numbers are unsigned, with the high byte first.
+ *
+ *   survey   "BPO1", year (2 bytes), count of records (4), the records
+ *   record   kind (1: 'S' for surveyed ground or 'P' for a patch), number (4),
+ *            count of outlines (4), the outlines
+ *   outline  x (2) and y (2) of the starting point, count of steps (4), the steps
+ *   steps    four to a byte, the first in the top two bits: 0 north, 1 south, 2 east, 3 west.
+ *            Spare bits in the last byte are ignored.
+ *
+ * A cell belongs to a record if it is inside an odd number of the record's outlines. So an outline
+ * inside another is an island, whatever their order and whichever way they run. No two records of
+ * one kind may have the same number.
+ */
+#ifndef OUTLINE_H
+#define OUTLINE_H
+
+#include <stddef.h>
+#include <stdint.h>
+
+#define OL_LAST_POINT 65535
+
+enum { OL_NORTH, OL_SOUTH, OL_EAST, OL_WEST };
+
+/* Cells west to east - 1 of row y. */
+typedef struct { uint16_t y, west, east; } ol_span;
+
+/* A file that is being written. The caller frees data. Running out of memory aborts. */
+typedef struct { uint8_t *data; size_t size, capacity; } ol_output;
+
+void ol_begin_survey(ol_output *out, uint16_t year);
+
+/* Traces the cells, and adds them as a record. The spans have to be in reading order, and those in
+ * one row mustn't touch. Returns 0, having written nothing, if they break that rule or are empty
+ * spans. Edges run anticlockwise and islands clockwise. Cells that touch at a corner share an
+ * outline. */
+int ol_write_record(ol_output *out, char kind, uint32_t number, const ol_span *spans, size_t count);
+
+#endif

@@ -1,0 +1,44 @@
+// These tests call the real C code.
+import ./helpers { block, outline, patch, rectangle, survey_file }
+
+fn traced(spans: [(u16, u16, u16)]) -> List<u8> {
+  rows = spans.map(((y, west, east)) => Span { y, west, east })
+  Legacy.write(2024, [Shape { is_patch: true, number: 7, spans: rows }])
+}
+
+fn file_of(outlines: [List<u8>]) -> List<u8> { survey_file(2024, [patch(7, outlines)]) }
+
+test "the writer's bytes for one cell" {
+  expect traced([(2, 1, 2)]) == concat([
+    "BPO1",
+    [7, 232, 0, 0, 0, 1],
+    ['P', 0, 0, 0, 7, 0, 0, 0, 1],
+    [0, 1, 0, 2, 0, 0, 0, 4, 0b01_10_00_11],
+  ])
+}
+
+test "the writer traces an island the other way round" {
+  expect traced([(0, 0, 3), (1, 0, 1), (1, 2, 3), (2, 0, 3)])
+    == file_of([rectangle(0, 0, 3, 3), outline(2, 1, "SWNE")])
+}
+
+test "the writer gives cells that touch at a corner one outline" {
+  expect traced([(0, 0, 1), (1, 1, 2)]) == file_of([outline(0, 0, "SESENWNW")])
+  expect traced([(0, 0, 1), (0, 2, 3)]) == file_of([rectangle(0, 0, 1, 1), rectangle(2, 0, 1, 1)])
+}
+
+test "the writer reaches the grid's far corner" {
+  expect traced([(65534, 0, 65535)]) == file_of([rectangle(0, 65534, 65535, 1)])
+}
+
+test "the writer marks surveyed ground, even if there is none" {
+  expect Legacy.write(1999, [Shape { is_patch: false, number: 1, spans: [] }])
+    == survey_file(1999, [block(1, [])])
+}
+
+test "the writer refuses spans that are empty, touching, out of order or off the grid" {
+  expect traced([(0, 1, 1)]) fails glue.LibraryError { .. }
+  expect traced([(0, 0, 1), (0, 1, 2)]) fails glue.LibraryError { .. }
+  expect traced([(1, 0, 1), (0, 0, 1)]) fails glue.LibraryError { .. }
+  expect traced([(65535, 0, 1)]) fails glue.LibraryError { .. }
+}
