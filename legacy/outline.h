@@ -40,4 +40,26 @@ void ol_begin_survey(ol_output *out, uint16_t year);
  * outline. */
 int ol_write_record(ol_output *out, char kind, uint32_t number, const ol_span *spans, size_t count);
 
+/* Cells west to east - 1 of rows north to south - 1. */
+typedef struct { uint16_t west, north, east, south; } ol_window;
+
+typedef struct {
+  char kind;
+  uint32_t number, outline_count;
+  const uint8_t *outlines;
+  int is_sound;     /* Whether every outline closes, and stays on the grid. */
+  ol_window bounds; /* Holds all its cells. It's empty unless the record is sound. */
+} ol_record;
+
+/* A file that is being read. Its bytes have to outlive its records. */
+typedef struct { const uint8_t *next, *end; uint16_t year; uint32_t records_left; } ol_input;
+
+/* These two return 0 if the file is damaged. */
+int ol_open_survey(ol_input *in, const uint8_t *data, size_t size);
+int ol_read_record(ol_input *in, ol_record *record);
+
+/* Sets a byte for each cell of the window, row by row: 1 if it's the record's, or else 0. A record
+ * that isn't sound has no cells. The window has to be as wide as the record's bounds, or wider. */
+void ol_fill(const ol_record *record, ol_window window, uint8_t *cells);
+
 #endif

@@ -6,7 +6,26 @@ pub data Span { y: u16, west: u16, east: u16 }
 
 pub data Shape { is_patch: Bool, number: u32, spans: List<Span> }
 
+// All of a record's cells lie between its four sides.
+pub data OldRecord {
+  is_patch: Bool,
+  number: u32,
+  is_sound: Bool,
+  west: u16,
+  north: u16,
+  east: u16,
+  south: u16,
+} where west <= east and north <= south
+
+pub foreign type OldSurvey
+
 pub port Legacy {
   // Traces each shape, and returns a whole survey file. Spans have to be in reading order.
   write(year: u16, shapes: [Shape]) readonly -> List<u8> fails glue.LibraryError
+
+  OldSurvey.open(file: [u8]) readonly -> OldSurvey fails glue.LibraryError
+  OldSurvey.records(self) readonly -> List<OldRecord>
+
+  // Fills rows north..south of a record, from its west side to its east. Each cell is a 0 or a 1.
+  OldSurvey.fill(self, index: u32, north: u16, south: u16) readonly -> List<u8>
 }

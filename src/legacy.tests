@@ -42,3 +42,47 @@ test "the writer refuses spans that are empty, touching, out of order or off the
   expect traced([(1, 0, 1), (0, 0, 1)]) fails glue.LibraryError { .. }
   expect traced([(65535, 0, 1)]) fails glue.LibraryError { .. }
 }
+
+// Draws the cells that the old reader fills for one patch, with a slash after each row.
+fn filled(outlines: [List<u8>]) -> Text {
+  survey = OldSurvey.open(file_of(outlines))
+  record = survey.records()[0]
+  var picture = ""
+  for y in record.north..record.south {
+    for cell in survey.fill(0, u16(y), u16(y + 1)) {
+      picture.push(if cell == 1 { '#' } else { '.' })
+    }
+
+    picture.push('/')
+  }
+
+  picture
+}
+
+test "the reader lists each record with its bounds" {
+  file = survey_file(2024, [block(1, [rectangle(2, 3, 4, 5)]), patch(9, [outline(1, 1, "SE")])])
+  expect OldSurvey.open(file).records() == [
+    OldRecord { is_patch: false, number: 1, is_sound: true, west: 2, north: 3, east: 6, south: 8 },
+    OldRecord { is_patch: true, number: 9, is_sound: false, west: 0, north: 0, east: 0, south: 0 },
+  ]
+}
+
+test "the reader leaves an island empty, whichever way it runs" {
+  expect filled([rectangle(5, 5, 3, 3), outline(6, 6, each("SENW", "ESWN"))]) == "###/#.#/###/"
+}
+
+test "the reader fills cells that touch at a corner" {
+  expect filled([outline(0, 0, each("SESENWNW", "SEESWNNW"))]) == "#./.#/"
+}
+
+test "the reader fills nothing if an outline is open or leaves the grid" {
+  expect filled([rectangle(5, 5, 3, 3), outline(6, 6, "SEN")]) == ""
+  expect filled([outline(0, 0, "NESW")]) == ""
+  expect filled([outline(65535, 0, "SENW")]) == ""
+}
+
+test "the reader refuses a file that is cut short or too long" {
+  file = file_of([rectangle(0, 0, 3, 3)])
+  expect OldSurvey.open(file[..each(0..file.size)]) fails glue.LibraryError { .. }
+  expect OldSurvey.open(concat([file, [0]])) fails glue.LibraryError { .. }
+}
