@@ -1,0 +1,147 @@
+// Sets of grid cells. They're kept as runs, so a set's cost follows its outline and not its area.
+
+pub const last_point = 65535
+const row_length = last_point + 1
+const cell_limit = row_length * row_length
+
+pub type Coordinate = Int where 0 <= it <= last_point
+
+// A cell's place in reading order. No outline can enclose the last column, so the runs of a
+// filled outline never join across rows.
+pub type Cell = Int where 0 <= it <= cell_limit
+
+pub fn cell_at(x: Coordinate, y: Coordinate) -> Cell { y * row_length + x }
+pub fn column_of(cell: Cell) -> Int { cell % row_length }
+pub fn row_of(cell: Cell) -> Int { cell / row_length }
+
+// The cells from `start` up to, but not including, `end`.
+pub data Run { start: Cell, end: Cell } where start < end
+
+// Runs are in order and never touch, so equal sets have equal runs.
+pub type Cells { pub readonly runs: List<Run> = [] }
+  claim are_apart(@runs)
+
+Cells is Equal
+
+spec fn are_apart(runs: [Run]) -> Bool {
+  every j in 0..runs.size {
+    every i in 0..j { runs[i].end < runs[j].start }
+  }
+}
+
+pub spec fn covers(runs: [Run], cell: Int) -> Bool {
+  any run in runs { run.start <= cell < run.end }
+}
+
+pub spec fn Cells.has(self, cell: Int) -> Bool { covers(@runs, cell) }
+
+pub fn Cells.new() -> Cells { Cells {} }
+
+pub fn Cells.area(self) -> Int { @runs.sum(run => run.end - run.start) }
+
+// Adds cells that start no earlier than any that were added before.
+fn Cells.extend(edit self, start: Cell, end: Cell) {
+  proved require every run in @runs { run.start <= start }
+  claim every cell: Int { @has(cell) == ((old self).has(cell) or start <= cell < end) }
+  claim every run in @runs { run.start <= start }
+
+  if end <= start { return }
+  count = @runs.size
+  if count > 0 and start <= @runs[count - 1].end {
+    last = @runs[count - 1]
+    @runs[count - 1] = Run { start: last.start, end: max(last.end, end) }
+  } else {
+    @runs.push(Run { start, end })
+  }
+}
+
+// The runs may overlap, and be in any order.
+pub fn covered_by(take runs: List<Run>) -> Cells {
+  claim every cell: Int { result.has(cell) == covers(old runs, cell) }
+
+  runs.sort_by_int(run => run.start)
+  var cells = Cells {}
+  for at, run in runs {
+    invariant every done in cells.runs {
+      every next in runs[at..] { done.start <= next.start }
+    }
+
+    invariant every cell: Int { cells.has(cell) == covers(runs[..at], cell) }
+
+    cells.extend(run.start, run.end)
+  }
+
+  cells
+}
+
+pub fn Cells.complement(self) -> Cells {
+  claim every cell: Int {
+    result.has(cell) == (0 <= cell < cell_limit and not @has(cell))
+  }
+
+  var gaps = Cells {}, start: Cell = 0
+  for at, run in @runs {
+    invariant start == if at == 0 { 0 } else { @runs[at - 1].end }
+    invariant every gap in gaps.runs { gap.start <= start }
+    invariant every cell: Int { gaps.has(cell) == (0 <= cell < start and not @has(cell)) }
+
+    gaps.extend(start, run.start)
+    start = run.end
+  }
+
+  gaps.extend(start, cell_limit)
+  gaps
+}
+
+// This searches `other`, so it's quick even if that holds a whole survey.
+pub fn Cells.intersection(self, other: Cells) -> Cells {
+  claim every cell: Int { result.has(cell) == (@has(cell) and other.has(cell)) }
+
+  var common = Cells {}
+  for at, run in @runs {
+    invariant every done in common.runs {
+      every next in @runs[at..] { done.start <= next.start }
+    }
+
+    invariant every cell: Int {
+      common.has(cell) == (covers(@runs[..at], cell) and other.has(cell))
+    }
+
+    common.extend_within(run, other)
+  }
+
+  common
+}
+
+// Adds those of `other`'s cells that lie in `run`.
+fn Cells.extend_within(edit self, run: Run, other: Cells) {
+  proved require every done in @runs { done.start <= run.start }
+  claim every done in @runs { done.start <= run.end }
+  claim every cell: Int {
+    @has(cell) == ((old self).has(cell) or (run.start <= cell < run.end and other.has(cell)))
+  }
+
+  var at = other.runs.partition_point(each => each.end <= run.start)
+  while at < other.runs.size and other.runs[at].start < run.end {
+    invariant 0 <= at <= other.runs.size
+    invariant every done in @runs { done.start <= run.end }
+    invariant every done in @runs {
+      at == other.runs.size or done.start <= max(run.start, other.runs[at].start)
+    }
+
+    invariant every cell: Int {
+      @has(cell)
+        == ((old self).has(cell)
+          or (run.start <= cell < run.end and covers(other.runs[..at], cell)))
+    }
+
+    @extend(max(run.start, other.runs[at].start), min(run.end, other.runs[at].end))
+    at += 1
+  }
+}
+
+pub fn Cells.without(self, other: Cells) -> Cells {
+  claim every cell: Int { result.has(cell) == (@has(cell) and not other.has(cell)) }
+
+  @intersection(other.complement())
+}
