@@ -37,7 +37,52 @@ pub spec fn Cells.has(self, cell: Int) -> Bool { covers(@runs, cell) }
 
 pub fn Cells.new() -> Cells { Cells {} }
 
-pub fn Cells.area(self) -> Int { @runs.sum(run => run.end - run.start) }
+// Counts the covered cells before `end`, one at a time.
+pub spec fn count_covered(runs: [Run], end: Int) -> Int {
+  decreases end
+
+  if end <= 0 { 0 } else { count_covered(runs, end - 1) + Int(covers(runs, end - 1)) }
+}
+
+pub spec fn Cells.count(self) -> Int { count_covered(@runs, cell_limit) }
+
+pub fn Cells.area(self) -> Int {
+  claim result == @count()
+
+  proof lengths_count_cells(@runs, cell_limit)
+  @runs.sum(run => run.end - run.start)
+}
+
+proof fn lengths_count_cells(runs: [Run], end: Int) {
+  require are_apart(runs), every run in runs { run.end <= end }
+  claim runs.sum(run => run.end - run.start) == count_covered(runs, end)
+  decreases runs.size
+
+  if runs.last() is some(last) {
+    earlier = runs[..runs.size - 1]
+    lengths_count_cells(earlier, end)
+    count_with_last(runs, end)
+  } else {
+    count_of_nothing(runs, end)
+  }
+}
+
+proof fn count_of_nothing(runs: [Run], end: Int) {
+  require runs.size == 0
+  claim count_covered(runs, end) == 0
+}
+
+proof fn count_with_last(runs: [Run], end: Int) {
+  require are_apart(runs), runs.size > 0
+
+  spec last = runs[runs.size - 1]
+  claim count_covered(runs, end)
+    == count_covered(runs[..runs.size - 1], end) + max(min(end, last.end) - last.start, 0)
+
+  decreases end
+
+  if end > 0 { count_with_last(runs, end - 1) }
+}
 
 // Adds cells that start no earlier than any that were added before.
 fn Cells.extend(edit self, start: Cell, end: Cell) {
@@ -69,6 +114,31 @@ pub fn covered_by(take runs: List<Run>) -> Cells {
     invariant every cell: Int { cells.has(cell) == covers(runs[..at], cell) }
 
     cells.extend(run.start, run.end)
+  }
+
+  cells
+}
+
+// Each crossing is the cell just east of a step north or south. It takes us in or out, so two that
+// are in the same place cancel.
+pub fn enclosed_by(take crossings: List<Cell>) -> Cells {
+  require crossings.size % 2 == 0
+  claim every cell: Int {
+    result.has(cell) == ((old crossings).count(crossing => crossing <= cell) % 2 == 1)
+  }
+
+  crossings.sort()
+  var cells = Cells {}
+  for pair in 0..crossings.size / 2 {
+    invariant every done in cells.runs {
+      every next in crossings[2 * pair..] { done.start <= next }
+    }
+
+    invariant every cell: Int {
+      cells.has(cell) == (crossings[..2 * pair].count(crossing => crossing <= cell) % 2 == 1)
+    }
+
+    cells.extend(crossings[2 * pair], crossings[2 * pair + 1])
   }
 
   cells

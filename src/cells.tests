@@ -27,3 +27,8 @@ test "sets agree with plain lists of cells" (a: List<(Small, Small)>, b: List<(S
 test "runs that touch are joined" { expect set_of([(3, 5), (1, 3)]) == set_of([(1, 5)]) }
 
 expect Cells().complement().area() == 1 << 32
+
+test "crossings in the same place cancel" {
+  expect enclosed_by([9, 3, 1, 3, 7, 5]) == set_of([(1, 5), (7, 9)])
+  expect enclosed_by([4, 4]) == Cells()
+}
