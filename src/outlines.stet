@@ -111,3 +111,25 @@ pub fn fill(outlines: [Outline]) -> Cells {
 
   cells.enclosed_by(crossings)
 }
+
+// The rectangle of cells that touch any point of the outline, as far as it's on the grid.
+pub fn Outline.surroundings(self) -> List<Run> {
+  var x: Int = @x, y: Int = @y
+  var west = x, east = x, north = y, south = y
+  for step in @steps {
+    x += step.dx
+    y += step.dy
+    west = min(west, x)
+    east = max(east, x)
+    north = min(north, y)
+    south = max(south, y)
+  }
+
+  var runs = List<Run>()
+  for row in max(north - 1, 0)..min(south + 1, last_point) {
+    start = cell_at(max(west - 1, 0), row)
+    runs.push(Run { start, end: cell_at(min(east + 1, last_point), row) })
+  }
+
+  runs
+}

@@ -32,3 +32,10 @@ test "steps that are retraced enclose nothing" {
   expect area([walk(1, 1, "SSNNEW")]) == 0
   expect area([walk(1, 1, "SSNENW")]) == 1
 }
+
+test "an outline's surroundings reach one cell beyond it, but not off the grid" {
+  expect cells.covered_by(walk(5, 5, "SSE").surroundings()) == fill([walk(4, 4, "SSSSEEENNNNWWW")])
+  expect cells.covered_by(walk(0, 0, "NW").surroundings()) == fill([walk(0, 0, "SENW")])
+  expect cells.covered_by(walk(65535, 65535, "SE").surroundings())
+    == fill([walk(65534, 65534, "SENW")])
+}

@@ -1,0 +1,57 @@
+// Turns one record's outlines into cells, or else says which outlines are at fault.
+
+import ./cells { Cells, Coordinate, cell_at }
+import ./format { Record }
+import ./outlines { Fault, encloses }
+
+// `index` is the outline's place in its record, and (x, y) is where it starts.
+pub data BadOutline { index: Size, x: Coordinate, y: Coordinate, fault: Fault }
+
+// A patch, or a block of surveyed ground.
+pub type Region {
+  pub readonly number: u32,
+  pub readonly cells: Cells,
+  pub readonly bad_outlines: List<BadOutline>,
+  pub readonly doubtful: Cells,  // Where it may lie, if it was left out.
+}
+  // A bad outline could be the edge or an island, so the others can't be trusted without it.
+  claim @bad_outlines.is_empty() or @cells.runs.is_empty()
+
+pub fn Region.new(record: Record) -> Region {
+  claim result.number == record.number
+  claim every index, outline in record.outlines {
+    outline.is_sound() == not any bad in result.bad_outlines { bad.index == index }
+  }
+
+  claim if any outline in record.outlines { not outline.closes() } { result.cells.area() == 0 }
+  claim if every outline in record.outlines { outline.is_sound() } {
+    every x: Coordinate, y: Coordinate {
+      result.cells.has(cell_at(x, y)) == encloses(record.outlines, x, y)
+    }
+  }
+
+  var bad_outlines = List<BadOutline>()
+  for index, outline in record.outlines {
+    invariant every bad in bad_outlines {
+      bad.index < index and not record.outlines[bad.index].is_sound()
+    }
+
+    invariant every done in 0..index {
+      record.outlines[done].is_sound() or any bad in bad_outlines { bad.index == done }
+    }
+
+    if outline.fault() is some(fault) {
+      bad_outlines.push(BadOutline { index, x: outline.x, y: outline.y, fault })
+    }
+  }
+
+  number = record.number
+  if bad_outlines.is_empty() {
+    return Region { number, cells: outlines.fill(record.outlines), bad_outlines, doubtful: Cells() }
+  }
+
+  doubtful = cells.covered_by(record.outlines.flat_map(outline => outline.surroundings()))
+  Region { number, cells: Cells(), bad_outlines, doubtful }
+}
+
+pub fn Region.is_left_out(self) -> Bool { not @bad_outlines.is_empty() }
