@@ -1,7 +1,7 @@
 // Sets of grid cells. They're kept as runs, so a set's cost follows its outline and not its area.
 
 pub const last_point = 65535
-const row_length = last_point + 1
+pub const row_length = last_point + 1
 const cell_limit = row_length * row_length
 
 pub type Coordinate = Int where 0 <= it <= last_point
