@@ -1,0 +1,103 @@
+// Holds the new reader's cells against the old reader and the old writer.
+
+import glue
+import ./cells { Cells, Run, cell_at, column_of, row_of }
+import ./format { Kind }
+import ./legacy { Legacy, OldRecord, OldSurvey, Shape, Span }
+import ./regions { Region }
+import ./surveys { Survey }
+
+// The old reader takes a byte for each cell, so a large record is filled a band of rows at a time.
+const band_bytes = 16 << 20
+
+pub type Disagreement =
+  | refused(message: Text)
+  | records
+  | filled(kind: Kind, number: u32)
+  | retraced(kind: Kind, number: u32)
+
+pub fn Disagreement.message(self) -> Text {
+  match self {
+    :refused(message) => message
+    :records => "the old reader finds other records"
+    :filled(kind, number) => "the old reader fills other cells for {kind.name} {number}"
+    :retraced(kind, number) => "the old writer traces other cells for {kind.name} {number}"
+  }
+}
+
+// `survey` is what the new reader made of `file`.
+pub fn disagreements(file: [u8], survey: Survey) -> List<Disagreement> {
+  {
+    old_survey = OldSurvey.open(file)
+    compare(old_survey, :block, survey.blocks) + compare(old_survey, :patch, survey.patches)
+  } catch glue.LibraryError(e) {
+    [:refused(e.message)]
+  }
+}
+
+fn compare(old_survey: OldSurvey, kind: Kind, regions: [Region]) -> List<Disagreement> {
+  var theirs = List<(Int, OldRecord)>()
+  for index, record in old_survey.records() {
+    if record.is_patch == (kind == :patch) { theirs.push((index, record)) }
+  }
+
+  if theirs.map(each => each.1.number) != regions.map(region => region.number) { return [:records] }
+
+  var found = List<Disagreement>()
+  for at, region in regions {
+    (index, record) = theirs[at]
+    if record.is_sound == region.is_left_out()
+        or old_cells(old_survey, index, record) != region.cells {
+      found.push(:filled(kind, region.number))
+    }
+
+    if not survives_retracing(kind, region) { found.push(:retraced(kind, region.number)) }
+  }
+
+  found
+}
+
+fn old_cells(old_survey: OldSurvey, index: Int, record: OldRecord) -> Cells {
+  width = Int(record.east) - record.west
+  if width == 0 { return Cells() }
+
+  band_rows = band_bytes / width
+  var runs = List<Run>()
+  for north in Int(record.north)..Int(record.south) by band_rows {
+    south = min(north + band_rows, record.south)
+    band = old_survey.fill(u32(index), u16(north), u16(south))
+    for y in north..south {
+      add_runs(edit runs, cell_at(record.west, y), band[(y - north) * width..][..width])
+    }
+  }
+
+  cells.covered_by(runs)
+}
+
+fn add_runs(edit runs: List<Run>, first_cell: Int, row: [u8]) {
+  var end = 0
+  while row[end..].find(1) is some(skipped) {
+    start = end + skipped
+    end = start + row[start..].find_or_end(0)
+    runs.push(Run { start: first_cell + start, end: first_cell + end })
+  }
+}
+
+// The old writer may start and turn elsewhere than the file did, so only the cells are compared.
+fn survives_retracing(kind: Kind, region: Region) -> Bool {
+  traced = Legacy.write(0, [shape_of(kind, region.number, region.cells)])
+  file = format.parse(traced) catch format.FormatError(_) { return false }
+  [record] = file.records else return false
+  again = Region(record)
+  not again.is_left_out() and again.cells == region.cells
+}
+
+pub fn shape_of(kind: Kind, number: u32, area: Cells) -> Shape {
+  spans = area.runs.map(run => Span {
+    y: u16(row_of(run.start)),
+    west: u16(column_of(run.start)),
+    east: u16(column_of(run.end)),
+  })
+
+  Shape { is_patch: kind == :patch, number, spans }
+}

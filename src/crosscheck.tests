@@ -1,0 +1,65 @@
+import ./helpers { block, outline, patch, rectangle, survey_file }
+import ./outlines { Step }
+
+fn check(file: [u8]) -> List<Disagreement> { disagreements(file, Survey(format.parse(file))) }
+
+fn square_file(side: Size) -> List<u8> {
+  survey_file(2024, [block(1, [rectangle(0, 0, 9, 9)]), patch(5, [rectangle(1, 1, side, side)])])
+}
+
+type Near = Int where 0 <= it <= 8
+data Wander { x: Near, y: Near, steps: List<Step>, is_left_open: Bool }
+
+// Unless it's left open, it takes the shortest way home, which often crosses its own track.
+fn Wander.bytes(self, origin: Int) -> List<u8> {
+  var letters = @steps.map(step => ["N", "S", "E", "W"][Int(step)]).join("")
+  east = @steps.sum(step => step.dx)
+  south = @steps.sum(step => step.dy)
+  if not @is_left_open {
+    letters.add((if east > 0 { "W" } else { "E" }).repeat(east.abs()))
+    letters.add((if south > 0 { "N" } else { "S" }).repeat(south.abs()))
+  }
+
+  outline(u16(origin + @x), u16(origin + @y), letters)
+}
+
+test "the old and new code agree on any walk" (first: Wander, others: List<Wander>) {
+  origin = each(0, 500, 65527)
+  closed = others.map(other => Wander { ..other, is_left_open: false }.bytes(origin))
+  records = [patch(1, [first.bytes(origin)]), block(1, closed), patch(2, closed)]
+  expect check(survey_file(2024, records)) == []
+}
+
+test "a record that takes several bands is compared whole" {
+  edge = rectangle(0, 0, 65535, 600)
+  expect check(survey_file(2024, [patch(1, [edge, rectangle(9, 250, 9, 10)])])) == []
+}
+
+test "the old and new readers refuse the same files" (position: u16, byte: u8) {
+  var file = square_file(2)
+  file[Int(position) % file.size] = byte
+  parsed = format.parse(file) catch e {
+    // Only the new reader looks for numbers that are used twice.
+    if e is not :repeated(_, _) { expect OldSurvey.open(file) fails glue.LibraryError { .. } }
+    return
+  }
+
+  expect disagreements(file, Survey(parsed)) == []
+}
+
+test "cells that the old reader doesn't fill are noticed" {
+  expect disagreements(square_file(3), Survey(format.parse(square_file(2)))) == [:filled(:patch, 5)]
+}
+
+test "records that the old reader doesn't find are noticed" {
+  survey = Survey(format.parse(square_file(2)))
+  expect disagreements(survey_file(2024, [block(1, [rectangle(0, 0, 9, 9)])]), survey) == [:records]
+  expect disagreements("junk", survey) == [:refused("the old reader can't read the file")]
+}
+
+test "a wrong trace is noticed" {
+  Legacy.write.answer_next(
+    each(survey_file(0, [block(1, [rectangle(0, 0, 9, 8)])]), copy "junk".bytes)
+  )
+  expect check(square_file(2)) == [:retraced(:block, 1)]
+}
