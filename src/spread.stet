@@ -1,0 +1,46 @@
+// Sorts damaged cells by what the survey before said about them.
+
+import ./cells { Cells }
+import ./surveys { Survey, any_holds, any_may_hold }
+
+pub data Damage {
+  area: Int,
+  new: Int,      // surveyed and healthy last year
+  lasting: Int,  // damaged in the survey before
+  undated: Int,  // nobody can say when
+}
+
+// `before` is the latest survey before `year`, if there is one.
+pub fn newly_damaged(damaged: Cells, year: u16, before: read Survey?) -> Cells {
+  // Ground that wasn't surveyed last year is never called newly damaged, nor is last year's damage.
+  claim every cell: Int {
+    if result.has(cell) {
+      before is some(last)
+        and last.year + 1 == year
+        and any_holds(last.blocks, cell)
+        and not any_holds(last.patches, cell)
+        and not any_may_hold(last.patches, cell)
+    }
+  }
+
+  // No new damage is missed, and none is made up.
+  claim if before is some(last) and last.year + 1 == year {
+    every cell: Int {
+      result.has(cell) == (damaged.has(cell) and last.healthy.has(cell))
+    }
+  }
+
+  last = before else return Cells()
+  if Int(last.year) + 1 != year { return Cells() }
+  damaged.intersection(last.healthy)
+}
+
+pub fn measure(damaged: Cells, year: u16, before: read Survey?) -> Damage {
+  claim result.area == damaged.count()
+  claim result.new == newly_damaged(damaged, year, before).count()
+
+  area = damaged.area()
+  new = newly_damaged(damaged, year, before).area()
+  lasting = if before is some(last) { damaged.intersection(last.damaged).area() } else { 0 }
+  Damage { area, new, lasting, undated: area - new - lasting }
+}
