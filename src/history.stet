@@ -1,0 +1,116 @@
+// Follows patches through a series of surveys.
+
+import ./ancestry { Family, Newness, Origin }
+import ./islands
+import ./spread { Damage }
+import ./surveys { Survey }
+
+pub data PatchName { year: u16, number: u32 }
+
+// A patch of the survey before, and how many cells it shares with its child.
+pub data Link { number: u32, shared: Int }
+
+pub data PatchEntry {
+  number: u32,
+  damage: Damage,
+  islands: Int,
+  island_cells: Int,  // This leaves out any patch that stands on one of the islands.
+  origin: Origin,
+  parents: List<Link>,
+  oldest: PatchName,  // its earliest ancestor, or else itself
+}
+
+// A patch of the survey before that has no child. `healthy` of its cells are now known to be so.
+pub data Ended { number: u32, area: Int, healthy: Int }
+
+pub data Year {
+  year: u16,
+  year_before: u16?,
+  total: Damage,
+  patches: List<PatchEntry>,  // one for each patch of the survey, in the same order
+  ended: List<Ended>,
+}
+
+pub fn follow(series: [Survey]) -> List<Year> {
+  require every at in 1..series.size { series[at - 1].year < series[at].year }
+
+  var years = List<Year>()
+  for at, survey in series {
+    year = if at == 0 {
+      describe(survey, none, [])
+    } else {
+      describe(survey, series[at - 1], years[at - 1].patches)
+    }
+
+    years.push(year)
+  }
+
+  years
+}
+
+// `earlier` has the entries for the patches in `before`.
+fn describe(survey: Survey, before: read Survey?, earlier: [PatchEntry]) -> Year {
+  family = if before is some(last) {
+    ancestry.match_patches(last.patches, survey.patches)
+  } else {
+    ancestry.match_patches([], survey.patches)
+  }
+
+  Year {
+    year: survey.year,
+    year_before: before?.year,
+    total: spread.measure(survey.damaged, survey.year, before),
+    patches: List.filled_by(survey.patches.size, at => entry(survey, at, before, earlier, family)),
+    ended: if before is some(last) { ended(last, survey, family) } else { [] },
+  }
+}
+
+fn entry(
+  survey: Survey,
+  index: Size,
+  before: read Survey?,
+  earlier: [PatchEntry],
+  family: Family,
+) -> PatchEntry {
+  patch = survey.patches[index]
+  parents = family.parents[index]
+  damage = spread.measure(patch.cells, survey.year, before)
+  enclosed = islands.of(patch.cells)
+  has_sibling = parents.any(parent => family.child_counts[parent.index] > 1)
+  ancestors = parents.map(parent => earlier[parent.index].oldest)
+  itself = PatchName { year: survey.year, number: patch.number }
+  PatchEntry {
+    number: patch.number,
+    damage,
+    islands: enclosed.count,
+    island_cells: enclosed.cells.area() - enclosed.cells.intersection(survey.damaged).area(),
+    origin: ancestry.origin(parents.size, has_sibling, newness(damage)),
+    parents: parents.map(parent => Link {
+      number: earlier[parent.index].number,
+      shared: parent.shared,
+    }),
+    oldest: ancestors.min_by(name => (name.year, name.number)) else itself,
+  }
+}
+
+fn newness(damage: Damage) -> Newness {
+  if damage.new == 0 {
+    :nothing_new
+  } else if damage.new < damage.area {
+    :partly_new
+  } else {
+    :all_new
+  }
+}
+
+fn ended(before: Survey, now: Survey, family: Family) -> List<Ended> {
+  var found = List<Ended>()
+  for index, patch in before.patches {
+    area = patch.cells.area()
+    if area == 0 or family.child_counts[index] > 0 { continue }
+    healthy = patch.cells.intersection(now.healthy).area()
+    found.push(Ended { number: patch.number, area, healthy })
+  }
+
+  found
+}

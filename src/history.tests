@@ -1,0 +1,61 @@
+import ./format
+import ./helpers { block, patch, rectangle, survey_file }
+
+// Each row is a year, from 2021. A digit is a cell of that patch, and a space wasn't surveyed.
+fn history_of(rows: [Str]) -> List<Year> {
+  follow(List.filled_by(rows.size, at => {
+    row = rows[at].bytes
+    var records: List<List<u8>> = [block(1, squares(row, mark => mark != ' '))]
+    for digit in "123456789".bytes.filter(digit => row.has(digit)) {
+      records.push(patch(digit - '0', squares(row, mark => mark == digit)))
+    }
+
+    Survey(format.parse(survey_file(u16(2021 + at), records)))
+  }))
+}
+
+fn squares(row: [u8], is_wanted: fn(u8) -> Bool) -> List<List<u8>> {
+  var outlines = List<List<u8>>()
+  for x, mark in row {
+    if is_wanted(mark) { outlines.push(rectangle(u16(x), 0, 1, 1)) }
+  }
+
+  outlines
+}
+
+fn origins(before: Str, now: Str) -> List<Origin> {
+  history_of([before, now])[1].patches.map(each => each.origin)
+}
+
+test "each way for a patch to begin" {
+  expect origins("...", "11.") == [:outbreak]
+  expect origins("1..", ".1.") == [:outbreak]
+  expect origins(". .", "11.") == [:first_seen]
+  expect origins("11.", "1..") == [:continued]
+  expect origins("1 .", "11.") == [:continued]
+  expect origins("1..", "11.") == [:spread]
+  expect origins("111", "1.2") == [:split, :split]
+  expect origins("1.2", "111") == [:merged]
+  expect origins("111.2", "1.222") == [:split, :split_and_merged]
+}
+
+test "a patch is traced to its earliest ancestor, through merges and splits" {
+  years = history_of(["....7", "2...3", "44444", "5...6"])
+  expect years[2].patches[0].parents
+    == [Link { number: 2, shared: 1 }, Link { number: 3, shared: 1 }]
+  expect years[1].patches[0].oldest == PatchName { year: 2022, number: 2 }
+  expect years[3].patches.all(each => each.oldest == PatchName { year: 2021, number: 7 })
+}
+
+test "a patch that ends is only healthy where it was surveyed again" {
+  expect history_of(["111.22.3", ".. .   3"])[1].ended
+    == [Ended { number: 1, area: 3, healthy: 2 }, Ended { number: 2, area: 2, healthy: 0 }]
+}
+
+test "a patch on an island isn't part of the island" {
+  ring = patch(1, [rectangle(0, 0, 5, 5), rectangle(1, 1, 3, 3)])
+  survey = Survey(format.parse(survey_file(2024, [ring, patch(2, [rectangle(2, 2, 1, 1)])])))
+  expect follow([survey])[0].patches
+      .map(each => (each.damage.area, each.islands, each.island_cells))
+    == [(16, 1, 8), (1, 0, 0)]
+}
