@@ -3,11 +3,19 @@
 import cli
 import io
 import system
+import ./crosscheck
+import ./format
+import ./history
 import ./maps
+import ./report
+import ./surveys { Survey }
 
 // Measures how patches of beetle-killed trees spread, merge and split.
 type Command =
+  | report(surveys: Files)           // report each year's new damage, and each patch's ancestry
   | trace(year: u16, map: cli.File)  // write a survey file for a text map to standard output
+
+type Files = List<cli.File> where it.size > 0
 
 Command is cli.Cli
 
@@ -22,6 +30,36 @@ fn print(bytes: [u8]) {
   }
 }
 
+// Returns the surveys in order of year, and beside them where the old code disagrees about each.
+fn read_series(files: [cli.File]) -> (List<Survey>, Map<u16, List<Text>>) {
+  var series = List<Survey>(), disagreements = Map<u16, List<Text>>()
+  for file in files {
+    bytes = io.read(file.path()) catch e { fail Failure.bad_input(e.unquoted()) }
+    survey = Survey(format.parse(bytes) catch e { fail about(file, e.message()) })
+    if disagreements.has(survey.year) { fail about(file, "it's a second survey for {survey.year}") }
+    disagreements[survey.year] = crosscheck.disagreements(bytes, survey).map(each => each.message())
+    series.push(survey)
+  }
+
+  series.sort_by_int(survey => survey.year)
+  (series, disagreements)
+}
+
+fn report_on(files: [cli.File]) -> u8 {
+  (series, disagreements) = read_series(files)
+  var sections = List<Text>(), has_problem = false
+  for at, year in history.follow(series) {
+    problems = report.problems(series[at])
+    if not problems.is_empty() { has_problem = true }
+    disputed = disagreements.get(year.year) else panic("each survey was checked")
+    sections.push(report.section(year, problems, disputed))
+  }
+
+  print(sections.join("\n"))
+  if disagreements.any((_, disputed) => not disputed.is_empty()) { return 4 }
+  if has_problem { 1 } else { 0 }
+}
+
 fn trace(year: u16, map: cli.File) -> u8 {
   text = io.read_text(map.path()) catch e { fail Failure.bad_input(e.unquoted()) }
   print(maps.trace(year, text) catch e { fail about(map, e.message()) })
@@ -30,6 +68,7 @@ fn trace(year: u16, map: cli.File) -> u8 {
 
 fn run(command: Command) -> u8 {
   match command {
+    :report(files) => report_on(files)
     :trace(year, map) => trace(year, map)
   }
 }

@@ -1,5 +1,7 @@
 // These tests run the real main on a simulated machine.
 import server/scenarios { CommandResult, run_command, write_file }
+import ./helpers { block, outline, patch, rectangle, survey_file }
+import ./legacy { Legacy }
 
 fn with_tool(scene: fn()) { scenarios.run(main, autostart: false, scene) }
 
@@ -14,5 +16,101 @@ test "trace refuses a map that is missing or wrong" with scenarios {
     expect run_command("trace 2024 map")
       == refusal("map: line 2, column 2: expected ., ?, 1 to 9 or A to Z")
     expect run_command("trace 65536 map").exit_code == 2
+  })
+}
+
+test "surveys are reported in order of year" with scenarios {
+  with_tool(() => {
+    write_file("a", maps.trace(2023, "1.2.3?\n.....?\n.....?\n"))
+    write_file("b", maps.trace(2024, "111..2\n1.1...\n111.3.\n"))
+    write_file("c", maps.trace(2026, "1.2???\n1.2???\n"))
+    expect run_command("report c a b") == CommandResult {
+      stdout: """
+        Survey 2023, the first
+        Damaged: 3 cells (0 new, 0 lasting, 3 undated)
+        patch  area  new  lasting  undated  islands  since    ancestry
+           #1     1    0        0        1  0        2023 #1  first seen
+           #2     1    0        0        1  0        2023 #2  first seen
+           #3     1    0        0        1  0        2023 #3  first seen
+        The old reader and writer agree.
+
+        Survey 2024, compared with 2023
+        Damaged: 10 cells (7 new, 2 lasting, 1 undated)
+        patch  area  new  lasting  undated  islands     since    ancestry
+           #1     8    6        2        0  1 (1 cell)  2023 #1  merged from #1 (1 shared), #2 (1 shared)
+           #2     1    0        0        1  0           2024 #2  first seen
+           #3     1    1        0        0  0           2024 #3  new outbreak
+        2023 #3 has no descendant. Cells found healthy: 1 of 1
+        The old reader and writer agree.
+
+        Survey 2026, compared with 2024 (none from 2025, so nothing is called new)
+        Damaged: 4 cells (0 new, 4 lasting, 0 undated)
+        patch  area  new  lasting  undated  islands  since    ancestry
+           #1     2    0        2        0  0        2023 #1  split from #1 (2 shared)
+           #2     2    0        2        0  0        2023 #1  split from #1 (2 shared)
+        2024 #2 has no descendant. Cells found healthy: 0 of 1
+        2024 #3 has no descendant. Cells found healthy: 0 of 1
+        The old reader and writer agree.
+
+        """,
+    }
+  })
+}
+
+test "each problem is reported, and the rest of the survey still counts" with scenarios {
+  with_tool(() => {
+    write_file("a", survey_file(2024, [
+      block(1, [outline(0, 0, "S")]),
+      patch(1, [rectangle(0, 0, 3, 3), outline(1, 1, "SEN"), outline(0, 0, "NESW")]),
+      patch(2, []),
+      patch(3, [rectangle(5, 5, 2, 2)]),
+      patch(4, [rectangle(6, 6, 2, 2)]),
+    ]))
+    expect run_command("report a") == CommandResult {
+      exit_code: 1,
+      stdout: """
+        Survey 2024, the first
+        Damaged: 7 cells (0 new, 0 lasting, 7 undated)
+        patch  area  new  lasting  undated  islands  since    ancestry
+           #3     4    0        0        4  0        2024 #3  first seen
+           #4     4    0        0        4  0        2024 #4  first seen
+        Problem: block 1 is left out: outline 1, from (0, 0), doesn't close, but ends at (0, 1)
+        Problem: patch 1 is left out: outline 2, from (1, 1), doesn't close, but ends at (2, 1)
+        Problem: patch 1 is left out: outline 3, from (0, 0), leaves the grid at step 1
+        Problem: patch 2 encloses no cells
+        Problem: patches 3 and 4 overlap in 1 cell
+        The old reader and writer agree.
+
+        """,
+    }
+  })
+}
+
+test "a disagreement with the old code has its own exit code" with scenarios {
+  with_tool(() => {
+    write_file("a", survey_file(2024, [block(1, [rectangle(0, 0, 1, 1)])]))
+    Legacy.write.answer_next(survey_file(0, [block(1, [])]))
+    expect run_command("report a") == CommandResult {
+      exit_code: 4,
+      stdout: """
+        Survey 2024, the first
+        Damaged: 0 cells (0 new, 0 lasting, 0 undated)
+        Disagreement: the old writer traces other cells for block 1
+
+        """,
+    }
+  })
+}
+
+test "report prints nothing unless it can read every file" with scenarios {
+  with_tool(() => {
+    write_file("a", survey_file(2024, []))
+    write_file("text", "11.\n")
+    write_file("short", "BPO1")
+    expect run_command("report a b") == refusal("b: no such file or folder")
+    expect run_command("report a text") == refusal("text: it isn't a survey file")
+    expect run_command("report a short") == refusal("short: the file is cut short")
+    expect run_command("report a a") == refusal("a: it's a second survey for 2024")
+    expect run_command("report").exit_code == 2
   })
 }
