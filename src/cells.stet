@@ -10,7 +10,13 @@ pub type Coordinate = Int where 0 <= it <= last_point
 // filled outline never join across rows.
 pub type Cell = Int where 0 <= it <= cell_limit
 
-pub fn cell_at(x: Coordinate, y: Coordinate) -> Cell { y * row_length + x }
+pub fn cell_at(x: Coordinate, y: Coordinate) -> Cell {
+  // No two cells have the same place.
+  claim column_of(result) == x and row_of(result) == y
+
+  y * row_length + x
+}
+
 pub fn column_of(cell: Cell) -> Int { cell % row_length }
 pub fn row_of(cell: Cell) -> Int { cell / row_length }
 

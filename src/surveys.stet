@@ -30,6 +30,8 @@ pub spec fn any_may_hold(regions: [Region], cell: Int) -> Bool {
 }
 
 pub fn Survey.new(file: SurveyFile) -> Survey {
+  claim result.year == file.year
+
   var blocks = List<Region>(), patches = List<Region>()
   for record in file.records {
     match record.kind {
