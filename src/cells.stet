@@ -68,14 +68,7 @@ proof fn lengths_count_cells(runs: [Run], end: Int) {
     earlier = runs[..runs.size - 1]
     lengths_count_cells(earlier, end)
     count_with_last(runs, end)
-  } else {
-    count_of_nothing(runs, end)
   }
-}
-
-proof fn count_of_nothing(runs: [Run], end: Int) {
-  require runs.size == 0
-  claim count_covered(runs, end) == 0
 }
 
 proof fn count_with_last(runs: [Run], end: Int) {
@@ -113,10 +106,6 @@ pub fn covered_by(take runs: List<Run>) -> Cells {
   runs.sort_by_int(run => run.start)
   var cells = Cells {}
   for at, run in runs {
-    invariant every done in cells.runs {
-      every next in runs[at..] { done.start <= next.start }
-    }
-
     invariant every cell: Int { cells.has(cell) == covers(runs[..at], cell) }
 
     cells.extend(run.start, run.end)
@@ -136,10 +125,6 @@ pub fn enclosed_by(take crossings: List<Cell>) -> Cells {
   crossings.sort()
   var cells = Cells {}
   for pair in 0..crossings.size / 2 {
-    invariant every done in cells.runs {
-      every next in crossings[2 * pair..] { done.start <= next }
-    }
-
     invariant every cell: Int {
       cells.has(cell) == (crossings[..2 * pair].count(crossing => crossing <= cell) % 2 == 1)
     }
@@ -158,7 +143,6 @@ pub fn Cells.complement(self) -> Cells {
   var gaps = Cells {}, start: Cell = 0
   for at, run in @runs {
     invariant start == if at == 0 { 0 } else { @runs[at - 1].end }
-    invariant every gap in gaps.runs { gap.start <= start }
     invariant every cell: Int { gaps.has(cell) == (0 <= cell < start and not @has(cell)) }
 
     gaps.extend(start, run.start)
@@ -179,6 +163,7 @@ pub fn Cells.intersection(self, other: Cells) -> Cells {
       every next in @runs[at..] { done.start <= next.start }
     }
 
+    // The runs that are done have contributed just the cells that they share with `other`.
     invariant every cell: Int {
       common.has(cell) == (covers(@runs[..at], cell) and other.has(cell))
     }
@@ -199,12 +184,6 @@ fn Cells.extend_within(edit self, run: Run, other: Cells) {
 
   var at = other.runs.partition_point(each => each.end <= run.start)
   while at < other.runs.size and other.runs[at].start < run.end {
-    invariant 0 <= at <= other.runs.size
-    invariant every done in @runs { done.start <= run.end }
-    invariant every done in @runs {
-      at == other.runs.size or done.start <= max(run.start, other.runs[at].start)
-    }
-
     invariant every cell: Int {
       @has(cell)
         == ((old self).has(cell)

@@ -36,10 +36,6 @@ pub fn Region.new(record: Record) -> Region {
       bad.index < index and not record.outlines[bad.index].is_sound()
     }
 
-    invariant every done in 0..index {
-      record.outlines[done].is_sound() or any bad in bad_outlines { bad.index == done }
-    }
-
     if outline.fault() is some(fault) {
       bad_outlines.push(BadOutline { index, x: outline.x, y: outline.y, fault })
     }
