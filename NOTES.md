@@ -20,3 +20,22 @@
    Touching at a corner or along an edge isn't enough.
 6. The command fills the same cells as the old reader, and the old writer's outlines of those cells
    read back unchanged. If not, it says so.
+
+## Other rules
+- A patch is whatever one record's outlines enclose, even if it's in several pieces or touches
+  another patch. Its number means nothing from one year to the next.
+- A patch's cells that touch at a corner form a wall. So healthy ground that meets the outside only
+  at a corner is an island, and two islands that meet at a corner are two.
+- A patch may stand on another's island. Its cells aren't counted among the island's.
+- An outline may touch, cross or retrace itself. One with no steps is closed, and encloses nothing.
+- A block with a bad outline is left out whole, so its ground wasn't surveyed.
+- Cells where two patches overlap count in each one's area, and once in the survey's total.
+- A patch counts as damage even where it lies outside its own year's surveyed blocks.
+- A patch with no parent is a "new outbreak" if all its cells are new, and else "first seen". With
+  one parent it's "split from" it if the parent has another child, and else "spread from" it if it
+  has new cells, or "continues". With several it's "merged from" them, or "split and merged" if one
+  of them has another child.
+- Ancestry doesn't skip a survey. If a patch was left out or not surveyed in one, its line restarts.
+- Of two earliest ancestors from the same year, the one with the lower number is named.
+- Two surveys of the same year are refused, as is a file that's damaged or repeats a record's number.
+- In a text map, the ground beyond the end of a short line wasn't surveyed.
