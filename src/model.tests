@@ -1,47 +1,30 @@
-// Draws random maps, has the old writer trace them, and compares the history that's read from the
-// outlines with one that's worked out from the maps, a cell at a time.
+// A plain model of the history, which works a cell at a time on a small square of the grid. The
+// square's cells are numbered in reading order.
 import random
 import ./ancestry { Origin }
 import ./crosscheck
 import ./format
-import ./history { Ended, Link, PatchEntry, PatchName }
+import ./history { Ended, Link, PatchEntry, PatchName, Year }
 import ./maps
 import ./spread { Damage }
 import ./surveys { Survey }
 
-const side = 7
+pub const side = 7
 
-data Drawing { year: u16, marks: List<u8> }
+pub data PlainPatch { number: u32, cells: List<Int> }
 
-// Each map has its own mix of marks, so some are sparse and some are full of holes.
-fn draw(edit rng: random.Rng, year: u16) -> Drawing {
-  mix = ["..111", "1111.2", "..?123", "........123", "?????.12", ".......1"][rng.below(6)].bytes
-  Drawing { year, marks: List.filled_by(side * side, _ => mix[rng.below(mix.size)]) }
+pub data PlainSurvey { year: u16, patches: List<PlainPatch>, healthy: List<Int> }
+
+pub fn cells_where(is_wanted: fn(Int) -> Bool) -> List<Int> {
+  List.filled_by(side * side, at => at).filter(at => is_wanted(at))
 }
 
-fn Drawing.survey(self) -> Survey {
-  text = @marks.chunks(side).map(row => row.utf8_lossy()).join("\n")
-  file = maps.trace(@year, text)
-  survey = Survey(format.parse(file))
-  expect crosscheck.disagreements(file, survey) == []
-  survey
-}
+pub fn PlainPatch.shared(self, other: PlainPatch) -> Int { @cells.count(at => other.cells.has(at)) }
 
-fn Drawing.numbers(self) -> List<u32> {
-  "123".bytes.filter(mark => @marks.has(mark)).map(mark => u32(mark - '0'))
-}
-
-fn Drawing.cells(self, number: u32) -> List<Int> {
-  List.filled_by(side * side, at => at).filter(at => @marks[at] == number + '0')
-}
-
-fn shared(before: Drawing, parent: u32, now: Drawing, child: u32) -> Int {
-  now.cells(child).count(at => before.cells(parent).has(at))
-}
+fn PlainSurvey.is_damaged(self, at: Int) -> Bool { @patches.any(patch => patch.cells.has(at)) }
 
 // Gives each cell outside the patch the lowest label that it can reach, where the border's is -1.
-fn island_labels(map: Drawing, number: u32) -> List<Int> {
-  walls = map.cells(number)
+fn island_labels(walls: [Int]) -> List<Int> {
   var labels = List.filled_by(side * side, at => if walls.has(at) { -1 } else { at })
   loop {
     before = copy labels
@@ -61,16 +44,21 @@ fn island_labels(map: Drawing, number: u32) -> List<Int> {
   }
 }
 
-fn damage(cells: [Int], before: Drawing, now: Drawing) -> Damage {
-  new = cells.count(at => before.marks[at] == '.' and before.year + 1 == now.year)
-  lasting = cells.count(at => before.marks[at].is_digit())
+fn damage(cells: [Int], before: PlainSurvey, now: PlainSurvey) -> Damage {
+  new = cells.count(at => before.healthy.has(at) and before.year + 1 == now.year)
+  lasting = cells.count(at => before.is_damaged(at))
   Damage { area: cells.size, new, lasting, undated: cells.size - new - lasting }
 }
 
-fn origin(before: Drawing, now: Drawing, number: u32, parents: [Link]) -> Origin {
-  found = damage(now.cells(number), before, now)
+fn origin(
+  before: PlainSurvey,
+  now: PlainSurvey,
+  patch: PlainPatch,
+  parents: [PlainPatch],
+) -> Origin {
+  found = damage(patch.cells, before, now)
   is_split = parents.any(parent => {
-    now.numbers().any(other => other != number and shared(before, parent.number, now, other) > 0)
+    now.patches.any(other => other.number != patch.number and parent.shared(other) > 0)
   })
 
   if parents.size > 1 {
@@ -82,41 +70,93 @@ fn origin(before: Drawing, now: Drawing, number: u32, parents: [Link]) -> Origin
     return if found.new > 0 { :spread } else { :continued }
   }
 
-  if found.new == found.area { :outbreak } else { :first_seen }
+  if found.area > 0 and found.new == found.area { :outbreak } else { :first_seen }
 }
 
-fn entry(before: Drawing, earlier: [PatchEntry], now: Drawing, number: u32) -> PatchEntry {
-  links = before.numbers()
-    .map(parent => Link { number: parent, shared: shared(before, parent, now, number) })
-  parents = links.filter(link => link.shared > 0)
-  var oldest = PatchName { year: now.year, number }
+fn entry(
+  before: PlainSurvey,
+  earlier: [PatchEntry],
+  now: PlainSurvey,
+  patch: PlainPatch,
+) -> PatchEntry {
+  parents = before.patches.filter(parent => parent.shared(patch) > 0)
+  var oldest = PatchName { year: now.year, number: patch.number }
   for each in earlier {
     is_older = (each.oldest.year, each.oldest.number) < (oldest.year, oldest.number)
     if is_older and parents.any(parent => parent.number == each.number) { oldest = each.oldest }
   }
 
-  labels = island_labels(now, number)
-  enclosed = List.filled_by(side * side, at => at).filter(at => labels[at] >= 0)
+  labels = island_labels(patch.cells)
+  enclosed = cells_where(at => labels[at] >= 0)
   PatchEntry {
-    number,
-    damage: damage(now.cells(number), before, now),
+    number: patch.number,
+    damage: damage(patch.cells, before, now),
     islands: enclosed.count(at => labels[at] == at),
-    island_cells: enclosed.count(at => not now.marks[at].is_digit()),
-    origin: origin(before, now, number, parents),
-    parents,
+    island_cells: enclosed.count(at => not now.is_damaged(at)),
+    origin: origin(before, now, patch, parents),
+    parents: parents.map(parent => Link { number: parent.number, shared: parent.shared(patch) }),
     oldest,
   }
 }
 
-fn ended(before: Drawing, now: Drawing) -> List<Ended> {
-  before.numbers().filter_map(number => {
-    cells = before.cells(number)
-    if cells.any(at => now.marks[at].is_digit()) { return none }
-    Ended { number, area: cells.size, healthy: cells.count(at => now.marks[at] == '.') }
+fn ended(before: PlainSurvey, now: PlainSurvey) -> List<Ended> {
+  before.patches.filter_map(patch => {
+    cells = patch.cells
+    if cells.is_empty() or cells.any(at => now.is_damaged(at)) { return none }
+    Ended {
+      number: patch.number,
+      area: cells.size,
+      healthy: cells.count(at => now.healthy.has(at)),
+    }
   })
 }
 
-test "the history agrees with a plain model" (seed: u32) {
+pub fn follow(series: [PlainSurvey]) -> List<Year> {
+  var years = List<Year>(), earlier = List<PatchEntry>()
+  var before = PlainSurvey { year: 0, patches: [], healthy: [] }
+  for now in series {
+    earlier = now.patches.map(patch => entry(before, earlier, now, patch))
+    years.push(Year {
+      year: now.year,
+      year_before: if years.is_empty() { none } else { before.year },
+      total: damage(cells_where(at => now.is_damaged(at)), before, now),
+      patches: earlier,
+      ended: ended(before, now),
+    })
+
+    before = now
+  }
+
+  years
+}
+
+pub fn read_and_crosscheck(file: [u8]) -> Survey {
+  survey = Survey(format.parse(file))
+  expect crosscheck.disagreements(file, survey) == []
+  survey
+}
+
+data Drawing { year: u16, marks: List<u8> }
+
+// Each map has its own mix of marks, so some are sparse and some are full of holes.
+fn draw(edit rng: random.Rng, year: u16) -> Drawing {
+  mix = ["..111", "1111.2", "..?123", "........123", "?????.12", ".......1"][rng.below(6)].bytes
+  Drawing { year, marks: List.filled_by(side * side, _ => mix[rng.below(mix.size)]) }
+}
+
+fn Drawing.traced(self) -> List<u8> {
+  maps.trace(@year, @marks.chunks(side).map(row => row.utf8_lossy()).join("\n"))
+}
+
+fn Drawing.plain(self) -> PlainSurvey {
+  patches = "123".bytes
+    .filter(mark => @marks.has(mark))
+    .map(mark => PlainPatch { number: mark - '0', cells: cells_where(at => @marks[at] == mark) })
+
+  PlainSurvey { year: @year, patches, healthy: cells_where(at => @marks[at] == '.') }
+}
+
+test "the history of maps that the old writer traced agrees with the model" (seed: u32) {
   var rng = random.new(seed)
   drawings = [
     draw(edit rng, 2020),
@@ -124,16 +164,6 @@ test "the history agrees with a plain model" (seed: u32) {
     draw(edit rng, 2022),
     draw(edit rng, 2024),
   ]
-  years = history.follow(drawings.map(drawing => drawing.survey()))
-
-  var before = Drawing { year: 0, marks: List.filled(side * side, u8('?')) }
-  var earlier = List<PatchEntry>()
-  for at, now in drawings {
-    earlier = now.numbers().map(number => entry(before, earlier, now, number))
-    expect years[at].patches == earlier
-    expect years[at].ended == ended(before, now)
-    expect years[at].total
-      == damage(now.numbers().flat_map(number => now.cells(number)), before, now)
-    before = now
-  }
+  expect history.follow(drawings.map(drawing => read_and_crosscheck(drawing.traced())))
+    == follow(drawings.map(drawing => drawing.plain()))
 }
