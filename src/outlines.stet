@@ -1,6 +1,6 @@
 // Follows an outline's steps: whether they close, and which cells they enclose.
 
-import ./cells { Cell, Cells, Coordinate, Run, cell_at, last_point }
+import ./cells { Cell, Cells, Coordinate, Run, cell_at, covers, last_point }
 
 // These are in the order of their codes in a file.
 pub table Step | dx: Int | dy: Int {
@@ -112,23 +112,68 @@ pub fn fill(outlines: [Outline]) -> Cells {
   cells.enclosed_by(crossings)
 }
 
+// Whether cell (x, y) is on the grid, and in the rectangle that reaches one cell beyond the
+// outline.
+pub spec fn Outline.is_near(self, x: Int, y: Int) -> Bool {
+  0 <= x < last_point
+    and 0 <= y < last_point
+    and (any count in 0..=@steps.size { @x_after(count) <= x + 1 })
+    and (any count in 0..=@steps.size { @x_after(count) >= x })
+    and (any count in 0..=@steps.size { @y_after(count) <= y + 1 })
+    and (any count in 0..=@steps.size { @y_after(count) >= y })
+}
+
 // The rectangle of cells that touch any point of the outline, as far as it's on the grid.
 pub fn Outline.surroundings(self) -> List<Run> {
-  var x: Int = @x, y: Int = @y
-  var west = x, east = x, north = y, south = y
-  for step in @steps {
-    x += step.dx
-    y += step.dy
-    west = min(west, x)
-    east = max(east, x)
-    north = min(north, y)
-    south = max(south, y)
+  claim every x: Coordinate, y: Coordinate { covers(result, cell_at(x, y)) == @is_near(x, y) }
+
+  var here_x: Int = @x, here_y: Int = @y
+  var west = here_x, east = here_x, north = here_y, south = here_y
+  for at, step in @steps {
+    invariant here_x == @x_after(at) and here_y == @y_after(at)
+    invariant every count in 0..=at {
+      west <= @x_after(count) <= east and north <= @y_after(count) <= south
+    }
+
+    invariant any count in 0..=at { @x_after(count) == west }
+    invariant any count in 0..=at { @x_after(count) == east }
+    invariant any count in 0..=at { @y_after(count) == north }
+    invariant any count in 0..=at { @y_after(count) == south }
+
+    here_x += step.dx
+    here_y += step.dy
+    west = min(west, here_x)
+    east = max(east, here_x)
+    north = min(north, here_y)
+    south = max(south, here_y)
+  }
+
+  rectangle(
+    max(west - 1, 0),
+    max(north - 1, 0),
+    min(east + 1, last_point),
+    min(south + 1, last_point),
+  )
+}
+
+fn rectangle(
+  west: Coordinate,
+  north: Coordinate,
+  east: Coordinate,
+  south: Coordinate,
+) -> List<Run> {
+  require west < east
+  claim every x: Coordinate, y: Coordinate {
+    covers(result, cell_at(x, y)) == (west <= x < east and north <= y < south)
   }
 
   var runs = List<Run>()
-  for row in max(north - 1, 0)..min(south + 1, last_point) {
-    start = cell_at(max(west - 1, 0), row)
-    runs.push(Run { start, end: cell_at(min(east + 1, last_point), row) })
+  for row in north..south {
+    invariant every x: Coordinate, y: Coordinate {
+      covers(runs, cell_at(x, y)) == (west <= x < east and north <= y < row)
+    }
+
+    runs.push(Run { start: cell_at(west, row), end: cell_at(east, row) })
   }
 
   runs

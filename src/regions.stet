@@ -17,6 +17,14 @@ pub type Region {
   // A bad outline could be the edge or an island, so the others can't be trusted without it.
   claim @bad_outlines.is_empty() or @cells.runs.is_empty()
 
+pub spec fn is_sound(record: Record) -> Bool {
+  every outline in record.outlines { outline.is_sound() }
+}
+
+pub spec fn puts_in_doubt(record: Record, x: Int, y: Int) -> Bool {
+  not is_sound(record) and any outline in record.outlines { outline.is_near(x, y) }
+}
+
 pub fn Region.new(record: Record) -> Region {
   claim result.number == record.number
   claim every index, outline in record.outlines {
@@ -24,10 +32,15 @@ pub fn Region.new(record: Record) -> Region {
   }
 
   claim if any outline in record.outlines { not outline.closes() } { result.cells.area() == 0 }
-  claim if every outline in record.outlines { outline.is_sound() } {
+  claim if is_sound(record) {
     every x: Coordinate, y: Coordinate {
       result.cells.has(cell_at(x, y)) == encloses(record.outlines, x, y)
     }
+  }
+
+  // A sound record puts no ground in doubt. Any other puts in doubt what's near its outlines.
+  claim every x: Coordinate, y: Coordinate {
+    result.doubtful.has(cell_at(x, y)) == puts_in_doubt(record, x, y)
   }
 
   var bad_outlines = List<BadOutline>()
