@@ -49,8 +49,17 @@ pub spec fn encloses(outlines: [Outline], x: Int, y: Int) -> Bool {
   outlines.sum(outline => outline.crossed_from(x, y, outline.steps.size)) % 2 == 1
 }
 
+// An outline that's open is always called so, even if it leaves the grid too.
+pub spec fn Outline.has_fault(self, fault: Fault) -> Bool {
+  match fault {
+    :open(x, y) => not @closes() and x == @x_after(@steps.size) and y == @y_after(@steps.size)
+    :off_grid(_) => @closes() and not @is_on_grid(@steps.size)
+  }
+}
+
 pub fn Outline.fault(self) -> Fault? {
   claim (result is none) == @is_sound()
+  claim if result is some(fault) { @has_fault(fault) }
 
   var x: Int = @x, y: Int = @y, first_off_grid: Int? = none
   for at, step in @steps {

@@ -21,11 +21,36 @@ pub spec fn is_sound(record: Record) -> Bool {
   every outline in record.outlines { outline.is_sound() }
 }
 
+pub spec fn holds(record: Record, x: Int, y: Int) -> Bool {
+  is_sound(record) and encloses(record.outlines, x, y)
+}
+
 pub spec fn puts_in_doubt(record: Record, x: Int, y: Int) -> Bool {
   not is_sound(record) and any outline in record.outlines { outline.is_near(x, y) }
 }
 
+pub spec fn BadOutline.is_true_of(self, record: Record) -> Bool {
+  record.outlines.get(@index) is some(outline)
+    and outline.x == @x
+    and outline.y == @y
+    and outline.has_fault(@fault)
+}
+
+// All that a region owes to its record, for the claims about a whole file.
+pub spec fn Region.is_read_from(self, record: Record) -> Bool {
+  @number == record.number
+    and (every bad in @bad_outlines { bad.is_true_of(record) })
+    and (every index, outline in record.outlines {
+      outline.is_sound() or any bad in @bad_outlines { bad.index == index }
+    })
+    and (every x: Coordinate, y: Coordinate { @cells.has(cell_at(x, y)) == holds(record, x, y) })
+    and (every x: Coordinate, y: Coordinate {
+      @doubtful.has(cell_at(x, y)) == puts_in_doubt(record, x, y)
+    })
+}
+
 pub fn Region.new(record: Record) -> Region {
+  claim result.is_read_from(record)
   claim result.number == record.number
   claim every index, outline in record.outlines {
     outline.is_sound() == not any bad in result.bad_outlines { bad.index == index }
@@ -48,6 +73,8 @@ pub fn Region.new(record: Record) -> Region {
     invariant every bad in bad_outlines {
       bad.index < index and not record.outlines[bad.index].is_sound()
     }
+
+    invariant every bad in bad_outlines { bad.is_true_of(record) }
 
     if outline.fault() is some(fault) {
       bad_outlines.push(BadOutline { index, x: outline.x, y: outline.y, fault })

@@ -1,7 +1,7 @@
 // One year's survey, and what it says about each cell.
 
-import ./cells { Cells, Run, covers }
-import ./format { SurveyFile }
+import ./cells { Cells, Coordinate, cell_at }
+import ./format { Kind, Record, SurveyFile }
 import ./regions { Region }
 
 pub type Survey {
@@ -29,11 +29,48 @@ pub spec fn any_may_hold(regions: [Region], cell: Int) -> Bool {
   any region in regions { region.doubtful.has(cell) }
 }
 
+pub spec fn of_kind(records: [Record], kind: Kind) -> [Record] {
+  records.filter(record => record.kind == kind)
+}
+
+pub spec fn are_read_from(found: [Region], records: [Record]) -> Bool {
+  found.size == records.size and every at, region in found { region.is_read_from(records[at]) }
+}
+
+// These three say what a file's own records show at cell (x, y).
+pub spec fn shows_surveyed(file: SurveyFile, x: Int, y: Int) -> Bool {
+  any record in of_kind(file.records, :block) { regions.holds(record, x, y) }
+}
+
+pub spec fn shows_damaged(file: SurveyFile, x: Int, y: Int) -> Bool {
+  any record in of_kind(file.records, :patch) { regions.holds(record, x, y) }
+}
+
+pub spec fn shows_healthy(file: SurveyFile, x: Int, y: Int) -> Bool {
+  shows_surveyed(file, x, y)
+    and not shows_damaged(file, x, y)
+    and not any record in of_kind(file.records, :patch) { regions.puts_in_doubt(record, x, y) }
+}
+
 pub fn Survey.new(file: SurveyFile) -> Survey {
   claim result.year == file.year
 
+  // Each record becomes one region of its own kind, in the file's order.
+  claim are_read_from(result.blocks, of_kind(file.records, :block))
+  claim are_read_from(result.patches, of_kind(file.records, :patch))
+  claim every x: Coordinate, y: Coordinate {
+    result.damaged.has(cell_at(x, y)) == shows_damaged(file, x, y)
+  }
+
+  claim every x: Coordinate, y: Coordinate {
+    result.healthy.has(cell_at(x, y)) == shows_healthy(file, x, y)
+  }
+
   var blocks = List<Region>(), patches = List<Region>()
-  for record in file.records {
+  for at, record in file.records {
+    invariant are_read_from(blocks, of_kind(file.records[..at], :block))
+    invariant are_read_from(patches, of_kind(file.records[..at], :patch))
+
     match record.kind {
       :block => blocks.push(Region(record))
       :patch => patches.push(Region(record))
