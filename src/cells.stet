@@ -2,7 +2,7 @@
 
 pub const last_point = 65535
 pub const row_length = last_point + 1
-const cell_limit = row_length * row_length
+pub const cell_limit = row_length * row_length
 
 pub type Coordinate = Int where 0 <= it <= last_point
 
@@ -153,9 +153,29 @@ pub fn Cells.complement(self) -> Cells {
   gaps
 }
 
+// Counts the cells before `end` that are in both sets, one at a time.
+pub spec fn count_in_both(first: Cells, second: Cells, end: Int) -> Int {
+  decreases end
+
+  if end <= 0 { return 0 }
+  count_in_both(first, second, end - 1) + Int(first.has(end - 1) and second.has(end - 1))
+}
+
+pub spec fn Cells.count_shared(self, other: Cells) -> Int { count_in_both(self, other, cell_limit) }
+
+proof fn common_cells_are_counted(common: Cells, first: Cells, second: Cells, end: Int) {
+  require every cell: Int { common.has(cell) == (first.has(cell) and second.has(cell)) }
+  require end <= cell_limit
+  claim count_covered(common.runs, end) == count_in_both(first, second, end)
+  decreases end
+
+  if end > 0 { common_cells_are_counted(common, first, second, end - 1) }
+}
+
 // This searches `other`, so it's quick even if that holds a whole survey.
 pub fn Cells.intersection(self, other: Cells) -> Cells {
   claim every cell: Int { result.has(cell) == (@has(cell) and other.has(cell)) }
+  claim result.count() == @count_shared(other)
 
   var common = Cells {}
   for at, run in @runs {
@@ -171,6 +191,7 @@ pub fn Cells.intersection(self, other: Cells) -> Cells {
     common.extend_within(run, other)
   }
 
+  proof common_cells_are_counted(common, self, other, cell_limit)
   common
 }
 

@@ -31,11 +31,32 @@ pub data Year {
   ended: List<Ended>,
 }
 
+// The total and each patch have their own figures, measured against `before`.
+pub spec fn Year.measures(self, survey: Survey, before: read Survey?) -> Bool {
+  @year == survey.year
+    and @year_before == before?.year
+    and @total.measures(survey.damaged, survey.year, before)
+    and @patches.size == survey.patches.size
+    and every at, patch in survey.patches {
+      @patches[at].number == patch.number
+        and @patches[at].damage.measures(patch.cells, survey.year, before)
+    }
+}
+
 pub fn follow(series: [Survey]) -> List<Year> {
   require every at in 1..series.size { series[at - 1].year < series[at].year }
 
+  // Each survey is measured against the one just before it, and the first against none.
+  claim result.size == series.size
+  claim if series.size > 0 { result[0].measures(series[0], none) }
+  claim every at in 1..series.size { result[at].measures(series[at], series[at - 1]) }
+
   var years = List<Year>()
   for at, survey in series {
+    invariant years.size == at
+    invariant if at > 0 { years[0].measures(series[0], none) }
+    invariant every done in 1..at { years[done].measures(series[done], series[done - 1]) }
+
     year = if at == 0 {
       describe(survey, none, [])
     } else {
@@ -50,6 +71,8 @@ pub fn follow(series: [Survey]) -> List<Year> {
 
 // `earlier` has the entries for the patches in `before`.
 fn describe(survey: Survey, before: read Survey?, earlier: [PatchEntry]) -> Year {
+  claim result.measures(survey, before)
+
   family = if before is some(last) {
     ancestry.match_patches(last.patches, survey.patches)
   } else {
@@ -72,6 +95,9 @@ fn entry(
   earlier: [PatchEntry],
   family: Family,
 ) -> PatchEntry {
+  claim result.number == survey.patches[index].number
+  claim result.damage.measures(survey.patches[index].cells, survey.year, before)
+
   patch = survey.patches[index]
   parents = family.parents[index]
   damage = spread.measure(patch.cells, survey.year, before)

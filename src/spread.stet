@@ -1,6 +1,6 @@
 // Sorts damaged cells by what the survey before said about them.
 
-import ./cells { Cells }
+import ./cells { Cells, cell_limit, count_covered, count_in_both }
 import ./surveys { Survey, any_holds, any_may_hold }
 
 pub data Damage {
@@ -35,12 +35,41 @@ pub fn newly_damaged(damaged: Cells, year: u16, before: read Survey?) -> Cells {
   damaged.intersection(last.healthy)
 }
 
+// Whether these are the right figures for `damaged`, by counting a cell at a time.
+pub spec fn Damage.measures(self, damaged: Cells, year: u16, before: read Survey?) -> Bool {
+  @area == damaged.count()
+    and @new
+      == (if before is some(last) and last.year + 1 == year {
+        damaged.count_shared(last.healthy)
+      } else {
+        0
+      })
+    and @lasting == (if before is some(last) { damaged.count_shared(last.damaged) } else { 0 })
+    and @new + @lasting + @undated == @area
+}
+
 pub fn measure(damaged: Cells, year: u16, before: read Survey?) -> Damage {
   claim result.area == damaged.count()
   claim result.new == newly_damaged(damaged, year, before).count()
+  claim result.measures(damaged, year, before)
+
+  // No cell is counted as both new and lasting, which would leave a negative number undated.
+  claim result.undated >= 0
+
+  proof if before is some(last) { none_is_counted_twice(damaged, last, cell_limit) }
 
   area = damaged.area()
   new = newly_damaged(damaged, year, before).area()
   lasting = if before is some(last) { damaged.intersection(last.damaged).area() } else { 0 }
   Damage { area, new, lasting, undated: area - new - lasting }
+}
+
+proof fn none_is_counted_twice(damaged: Cells, last: Survey, end: Int) {
+  require end <= cell_limit
+  claim count_in_both(damaged, last.healthy, end) + count_in_both(damaged, last.damaged, end)
+    <= count_covered(damaged.runs, end)
+
+  decreases end
+
+  if end > 0 { none_is_counted_twice(damaged, last, end - 1) }
 }
