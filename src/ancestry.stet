@@ -184,10 +184,43 @@ pub data Parent { index: Size, shared: Int }
 
 pub data Family { parents: List<List<Parent>>, child_counts: List<Int> }
 
+// `parents` has just those patches from `before` that share a cell with `child`, each once.
+pub spec fn are_parents(parents: [Parent], before: [Region], child: Region) -> Bool {
+  (every index, patch in before {
+    patch.cells.meets(child.cells) == any parent in parents { parent.index == index }
+  })
+    and (every parent in parents {
+      parent.index < before.size
+        and parent.shared == before[parent.index].cells.count_shared(child.cells)
+    })
+    and every at in 1..parents.size { parents[at - 1].index < parents[at].index }
+}
+
 // Returns the parents of each patch `now`, and how many children each one from `before` has.
 pub fn match_patches(before: [Region], now: [Region]) -> Family {
+  claim result.parents.size == now.size
+  claim every at, child in now { are_parents(result.parents[at], before, child) }
+
   var parents = List.filled(now.size, List<Parent>()), child_counts = List.filled(before.size, 0)
-  for overlap in overlaps(before, now) {
+  found = overlaps(before, now)
+  for at, overlap in found {
+    invariant parents.size == now.size
+    invariant every done in found[..at] {
+      any parent in parents[done.second] { parent.index == done.first }
+    }
+
+    invariant every child, listed in parents {
+      every parent in listed {
+        any done in found[..at] {
+          done.first == parent.index and done.second == child and done.cells == parent.shared
+        }
+      }
+    }
+
+    invariant every listed in parents {
+      every i in 1..listed.size { listed[i - 1].index < listed[i].index }
+    }
+
     parents[overlap.second].push(Parent { index: overlap.first, shared: overlap.cells })
     child_counts[overlap.first] += 1
   }

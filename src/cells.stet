@@ -155,6 +155,8 @@ pub fn Cells.complement(self) -> Cells {
 
 // Counts the cells before `end` that are in both sets, one at a time.
 pub spec fn count_in_both(first: Cells, second: Cells, end: Int) -> Int {
+  claim result >= 0
+  claim (result > 0) == any cell in 0..end { first.has(cell) and second.has(cell) }
   decreases end
 
   if end <= 0 { return 0 }
@@ -162,6 +164,12 @@ pub spec fn count_in_both(first: Cells, second: Cells, end: Int) -> Int {
 }
 
 pub spec fn Cells.count_shared(self, other: Cells) -> Int { count_in_both(self, other, cell_limit) }
+
+pub spec fn Cells.meets(self, other: Cells) -> Bool {
+  claim result == (@count_shared(other) > 0)
+
+  any cell: Int { @has(cell) and other.has(cell) }
+}
 
 proof fn common_cells_are_counted(common: Cells, first: Cells, second: Cells, end: Int) {
   require every cell: Int { common.has(cell) == (first.has(cell) and second.has(cell)) }

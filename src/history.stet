@@ -2,6 +2,7 @@
 
 import ./ancestry { Family, Newness, Origin }
 import ./islands
+import ./regions { Region }
 import ./spread { Damage }
 import ./surveys { Survey }
 
@@ -43,6 +44,36 @@ pub spec fn Year.measures(self, survey: Survey, before: read Survey?) -> Bool {
     }
 }
 
+// The entry names just those patches from `before` that share a cell with `patch`, and says how
+// many each shares.
+pub spec fn PatchEntry.has_parents(self, patch: Region, before: [Region]) -> Bool {
+  (every parent in before {
+    if parent.cells.meets(patch.cells) {
+      any link in @parents { link.number == parent.number }
+    }
+  })
+    and every link in @parents {
+      any parent in before {
+        parent.number == link.number
+          and parent.cells.meets(patch.cells)
+          and link.shared == parent.cells.count_shared(patch.cells)
+      }
+    }
+}
+
+pub spec fn Year.has_parents(self, survey: Survey, before: [Region]) -> Bool {
+  @patches.size == survey.patches.size
+    and every at, patch in survey.patches { @patches[at].has_parents(patch, before) }
+}
+
+spec fn are_entries_for(entries: [PatchEntry], patches: [Region]) -> Bool {
+  entries.size == patches.size and every at, patch in patches { entries[at].number == patch.number }
+}
+
+spec fn patches_of(survey: read Survey?) -> [Region] {
+  if survey is some(found) { found.patches } else { [] }
+}
+
 pub fn follow(series: [Survey]) -> List<Year> {
   require every at in 1..series.size { series[at - 1].year < series[at].year }
 
@@ -51,11 +82,19 @@ pub fn follow(series: [Survey]) -> List<Year> {
   claim if series.size > 0 { result[0].measures(series[0], none) }
   claim every at in 1..series.size { result[at].measures(series[at], series[at - 1]) }
 
+  // Its patches' parents come from that survey too.
+  claim if series.size > 0 { result[0].has_parents(series[0], []) }
+  claim every at in 1..series.size { result[at].has_parents(series[at], series[at - 1].patches) }
+
   var years = List<Year>()
   for at, survey in series {
     invariant years.size == at
     invariant if at > 0 { years[0].measures(series[0], none) }
     invariant every done in 1..at { years[done].measures(series[done], series[done - 1]) }
+    invariant if at > 0 { years[0].has_parents(series[0], []) }
+    invariant every done in 1..at {
+      years[done].has_parents(series[done], series[done - 1].patches)
+    }
 
     year = if at == 0 {
       describe(survey, none, [])
@@ -71,7 +110,9 @@ pub fn follow(series: [Survey]) -> List<Year> {
 
 // `earlier` has the entries for the patches in `before`.
 fn describe(survey: Survey, before: read Survey?, earlier: [PatchEntry]) -> Year {
+  proved require are_entries_for(earlier, patches_of(before))
   claim result.measures(survey, before)
+  claim result.has_parents(survey, patches_of(before))
 
   family = if before is some(last) {
     ancestry.match_patches(last.patches, survey.patches)
@@ -95,6 +136,14 @@ fn entry(
   earlier: [PatchEntry],
   family: Family,
 ) -> PatchEntry {
+  proved require index < survey.patches.size and index < family.parents.size
+  proved require are_entries_for(earlier, patches_of(before))
+  proved require ancestry.are_parents(
+    family.parents[index],
+    patches_of(before),
+    survey.patches[index],
+  )
+  claim result.has_parents(survey.patches[index], patches_of(before))
   claim result.number == survey.patches[index].number
   claim result.damage.measures(survey.patches[index].cells, survey.year, before)
 
