@@ -2,26 +2,57 @@
 
 import unicode
 import ./ancestry
-import ./format { Kind }
+import ./format { Kind, SurveyFile }
 import ./history { PatchEntry, Year }
-import ./regions { BadOutline }
+import ./regions { BadOutline, Region }
 import ./surveys { Survey }
+
+// The words that tell a reader of an open outline. `index` is its place in its record.
+spec fn open_notice(kind: Kind, number: Int, index: Int, x: Int, y: Int) -> [u8] {
+  opaque
+
+  "{kind.name} {number} is left out: outline {index + 1}, from ({x}, {y}), doesn't close"
+}
+
+spec fn lists_open(lines: [Text], kind: Kind, region: Region) -> Bool {
+  every bad in region.bad_outlines {
+    if bad.fault is :open(_, _) {
+      any line in lines {
+        line.bytes.contains(open_notice(kind, region.number, bad.index, bad.x, bad.y))
+      }
+    }
+  }
+}
+
+pub spec fn lists_open_outlines(lines: [Text], survey: Survey) -> Bool {
+  (every block in survey.blocks { lists_open(lines, :block, block) })
+    and every patch in survey.patches { lists_open(lines, :patch, patch) }
+}
 
 // What's wrong with a survey that could still be read.
 pub fn problems(survey: Survey) -> List<Text> {
+  claim lists_open_outlines(result, survey)
+
   var found = List<Text>()
-  for block in survey.blocks {
-    for bad in block.bad_outlines { found.push(describe_fault(:block, block.number, bad)) }
+  for at, block in survey.blocks {
+    invariant every done in survey.blocks[..at] { lists_open(found, :block, done) }
+
+    found.append(describe_faults(:block, block))
   }
 
-  for patch in survey.patches {
-    for bad in patch.bad_outlines { found.push(describe_fault(:patch, patch.number, bad)) }
+  for at, patch in survey.patches {
+    invariant every block in survey.blocks { lists_open(found, :block, block) }
+    invariant every done in survey.patches[..at] { lists_open(found, :patch, done) }
+
+    found.append(describe_faults(:patch, patch))
     if patch.cells.runs.is_empty() and not patch.is_left_out() {
       found.push("patch {patch.number} encloses no cells")
     }
   }
 
   for overlap in ancestry.overlaps(survey.patches, survey.patches) {
+    invariant lists_open_outlines(found, survey)
+
     if overlap.first >= overlap.second { continue }
     first = survey.patches[overlap.first].number
     second = survey.patches[overlap.second].number
@@ -31,7 +62,17 @@ pub fn problems(survey: Survey) -> List<Text> {
   found
 }
 
+fn describe_faults(kind: Kind, region: Region) -> List<Text> {
+  claim lists_open(result, kind, region)
+
+  region.bad_outlines.map(bad => describe_fault(kind, region.number, bad))
+}
+
 fn describe_fault(kind: Kind, number: u32, bad: BadOutline) -> Text {
+  claim if bad.fault is :open(_, _) {
+    result.bytes.contains(open_notice(kind, number, bad.index, bad.x, bad.y))
+  }
+
   fault = match bad.fault {
     :open(x, y) => "doesn't close, but ends at ({x}, {y})"
     :off_grid(step) => "leaves the grid at step {step}"
@@ -41,6 +82,9 @@ fn describe_fault(kind: Kind, number: u32, bad: BadOutline) -> Text {
 }
 
 pub fn section(year: Year, faults: [Text], disagreements: [Text]) -> Text {
+  claim every fault in faults { result.contains(fault) }
+  claim every disagreement in disagreements { result.contains(disagreement) }
+
   total = year.total
   var text = "{heading(year)}\n"
   text.add("Damaged: {cell_count(total.area)} ")
@@ -53,10 +97,26 @@ pub fn section(year: Year, faults: [Text], disagreements: [Text]) -> Text {
     }
   }
 
-  for fault in faults { text.add("Problem: {fault}\n") }
-  for disagreement in disagreements { text.add("Disagreement: {disagreement}\n") }
+  add_lines(edit text, "Problem", faults)
+  add_lines(edit text, "Disagreement", disagreements)
   if disagreements.is_empty() { text.add("The old reader and writer agree.\n") }
   text
+}
+
+fn add_lines(edit text: Text, label: Str, lines: [Text]) {
+  claim every line in lines { text.contains(line) }
+  claim every earlier: Text {
+    if (old text).contains(earlier) { text.contains(earlier) }
+  }
+
+  for at, line in lines {
+    invariant every done in lines[..at] { text.contains(done) }
+    invariant every earlier: Text {
+      if (old text).contains(earlier) { text.contains(earlier) }
+    }
+
+    text.add("{label}: {line}\n")
+  }
 }
 
 fn heading(year: Year) -> Text {
