@@ -25,6 +25,8 @@ type Failure = bad_input(Text) | output_lost(Text)
 fn about(file: cli.File, message: Str) -> Failure { :bad_input("{file.path()}: {message}") }
 
 fn print(bytes: [u8]) {
+  claim if succeeds { io.printed() == bytes }
+
   io.with_stdout(add => add(bytes)) catch e {
     fail Failure.output_lost("the output is incomplete: {e.text()}")
   }
@@ -32,8 +34,25 @@ fn print(bytes: [u8]) {
 
 // Returns the surveys in order of year, and beside them where the old code disagrees about each.
 fn read_series(files: [cli.File]) -> (List<Survey>, Map<u16, List<Text>>) {
+  // Each file is read, and none of their surveys is lost.
+  claim if succeeds { result.0.size == files.size }
+  claim if succeeds {
+    every file in files { io.read(file.path(), _) returned _ }
+  }
+
+  claim if succeeds {
+    every io.read(_, _) returned contents {
+      format.parse(contents) returns parsed
+        and any survey in result.0 { survey.is_read_from(parsed) }
+    }
+  }
+
   var series = List<Survey>(), disagreements = Map<u16, List<Text>>()
   for file in files {
+    invariant every io.read(_, _) returned contents {
+      format.parse(contents) returns parsed and any survey in series { survey.is_read_from(parsed) }
+    }
+
     bytes = io.read(file.path()) catch e { fail Failure.bad_input(e.unquoted()) }
     survey = Survey(format.parse(bytes) catch e { fail about(file, e.message()) })
     if disagreements.has(survey.year) { fail about(file, "it's a second survey for {survey.year}") }
@@ -45,17 +64,61 @@ fn read_series(files: [cli.File]) -> (List<Survey>, Map<u16, List<Text>>) {
   (series, disagreements)
 }
 
-fn report_on(files: [cli.File]) -> u8 {
-  (series, disagreements) = read_series(files)
+// Returns the whole report, and whether it lists a problem.
+fn compose(series: [Survey], disagreements: Map<u16, List<Text>>) -> (Text, Bool) {
+  claim every survey in series {
+    every problem in report.problems(survey) { result.0.contains(problem) }
+  }
+
+  claim result.1 == any survey in series { not report.problems(survey).is_empty() }
+
   var sections = List<Text>(), has_problem = false
   for at, year in history.follow(series) {
+    invariant sections.size == at
+    invariant every done in 0..at {
+      every problem in report.problems(series[done]) { sections[done].contains(problem) }
+    }
+
+    invariant has_problem == any survey in series[..at] { not report.problems(survey).is_empty() }
+
     problems = report.problems(series[at])
     if not problems.is_empty() { has_problem = true }
     disputed = disagreements.get(year.year) else panic("each survey was checked")
     sections.push(report.section(year, problems, disputed))
   }
 
-  print(sections.join("\n"))
+  (sections.join("\n"), has_problem)
+}
+
+fn report_on(files: [cli.File]) -> u8 {
+  // The report names each open outline in each file, and then the exit code isn't 0.
+  claim if succeeds { print returned _ }
+  claim before print(text) {
+    every io.read(_, _) returned contents {
+      format.parse(contents) returns parsed and report.names_open_outlines(text, parsed)
+    }
+  }
+
+  claim if succeeds and result == 0 {
+    every io.read(_, _) returned contents {
+      format.parse(contents) returns parsed and report.all_outlines_close(parsed)
+    }
+  }
+
+  (series, disagreements) = read_series(files)
+  (text, has_problem) = compose(series, disagreements)
+  prove every survey in series {
+    every parsed: format.SurveyFile {
+      if survey.is_read_from(parsed) {
+        report.names_open_outlines(text, parsed)
+          and (has_problem or report.all_outlines_close(parsed))
+      }
+    }
+  } by {
+    report.problems_name_open_outlines(parsed, survey, report.problems(survey), text)
+  }
+
+  print(text)
   if disagreements.any((_, disputed) => not disputed.is_empty()) { return 4 }
   if has_problem { 1 } else { 0 }
 }

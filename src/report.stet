@@ -1,8 +1,10 @@
 // Puts one year's findings into words.
 
+part proofs/notices
+
 import unicode
 import ./ancestry
-import ./format { Kind, SurveyFile }
+import ./format { Kind, Record, SurveyFile }
 import ./history { PatchEntry, Year }
 import ./regions { BadOutline, Region }
 import ./surveys { Survey }
@@ -27,6 +29,21 @@ spec fn lists_open(lines: [Text], kind: Kind, region: Region) -> Bool {
 pub spec fn lists_open_outlines(lines: [Text], survey: Survey) -> Bool {
   (every block in survey.blocks { lists_open(lines, :block, block) })
     and every patch in survey.patches { lists_open(lines, :patch, patch) }
+}
+
+pub spec fn names_open_outlines(text: [u8], file: SurveyFile) -> Bool {
+  every record in file.records {
+    every index, outline in record.outlines {
+      outline.closes()
+        or text.contains(open_notice(record.kind, record.number, index, outline.x, outline.y))
+    }
+  }
+}
+
+pub spec fn all_outlines_close(file: SurveyFile) -> Bool {
+  every record in file.records {
+    every outline in record.outlines { outline.closes() }
+  }
 }
 
 // What's wrong with a survey that could still be read.

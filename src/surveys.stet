@@ -52,19 +52,24 @@ pub spec fn shows_healthy(file: SurveyFile, x: Int, y: Int) -> Bool {
     and not any record in of_kind(file.records, :patch) { regions.puts_in_doubt(record, x, y) }
 }
 
+// Each record is one region of its own kind, in the file's order, and the ground is as they show
+// it.
+pub spec fn Survey.is_read_from(self, file: SurveyFile) -> Bool {
+  opaque
+
+  @year == file.year
+    and are_read_from(@blocks, of_kind(file.records, :block))
+    and are_read_from(@patches, of_kind(file.records, :patch))
+    and (every x: Coordinate, y: Coordinate {
+      @damaged.has(cell_at(x, y)) == shows_damaged(file, x, y)
+    })
+    and (every x: Coordinate, y: Coordinate {
+      @healthy.has(cell_at(x, y)) == shows_healthy(file, x, y)
+    })
+}
+
 pub fn Survey.new(file: SurveyFile) -> Survey {
-  claim result.year == file.year
-
-  // Each record becomes one region of its own kind, in the file's order.
-  claim are_read_from(result.blocks, of_kind(file.records, :block))
-  claim are_read_from(result.patches, of_kind(file.records, :patch))
-  claim every x: Coordinate, y: Coordinate {
-    result.damaged.has(cell_at(x, y)) == shows_damaged(file, x, y)
-  }
-
-  claim every x: Coordinate, y: Coordinate {
-    result.healthy.has(cell_at(x, y)) == shows_healthy(file, x, y)
-  }
+  claim result.is_read_from(file)
 
   var blocks = List<Region>(), patches = List<Region>()
   for at, record in file.records {
