@@ -28,6 +28,15 @@ pub fn FormatError.message(self) -> Text {
 }
 
 pub fn parse(bytes: [u8]) -> SurveyFile {
+  // The report names a record by its kind and number, so those have to tell it from the others.
+  claim if succeeds {
+    every at, record in result.records {
+      every other in result.records[..at] {
+        other.kind != record.kind or other.number != record.number
+      }
+    }
+  }
+
   if not bytes.starts_with("BPO1") { fail FormatError.not_a_survey }
   var input = cursor.new(bytes)
   file = read_file(edit input) catch cursor.Error(_) { fail FormatError.cut_short }

@@ -21,6 +21,11 @@ pub data PatchEntry {
   oldest: PatchName,  // its earliest ancestor, or else itself
 }
 
+// "New outbreak" calls the whole patch new, so none of it may lie on ground that wasn't surveyed.
+spec fn PatchEntry.is_outbreak_only_if_new(self) -> Bool {
+  @origin != :outbreak or (@parents.is_empty() and @damage.area > 0 and @damage.new == @damage.area)
+}
+
 // A patch of the survey before that has no child. `healthy` of its cells are now known to be so.
 pub data Ended { number: u32, area: Int, healthy: Int }
 
@@ -86,6 +91,10 @@ pub fn follow(series: [Survey]) -> List<Year> {
   claim if series.size > 0 { result[0].has_parents(series[0], []) }
   claim every at in 1..series.size { result[at].has_parents(series[at], series[at - 1].patches) }
 
+  claim every year in result {
+    every patch in year.patches { patch.is_outbreak_only_if_new() }
+  }
+
   var years = List<Year>()
   for at, survey in series {
     invariant years.size == at
@@ -113,6 +122,7 @@ fn describe(survey: Survey, before: read Survey?, earlier: [PatchEntry]) -> Year
   proved require are_entries_for(earlier, patches_of(before))
   claim result.measures(survey, before)
   claim result.has_parents(survey, patches_of(before))
+  claim every patch in result.patches { patch.is_outbreak_only_if_new() }
 
   family = if before is some(last) {
     ancestry.match_patches(last.patches, survey.patches)
@@ -146,6 +156,7 @@ fn entry(
   claim result.has_parents(survey.patches[index], patches_of(before))
   claim result.number == survey.patches[index].number
   claim result.damage.measures(survey.patches[index].cells, survey.year, before)
+  claim result.is_outbreak_only_if_new()
 
   patch = survey.patches[index]
   parents = family.parents[index]
