@@ -1,7 +1,10 @@
 // These tests run the real main on a simulated machine.
+import random
 import server/scenarios { CommandResult, run_command, write_file }
 import ./helpers { block, outline, patch, rectangle, survey_file }
 import ./legacy { Legacy }
+import ./model
+import ./sketches
 
 fn with_tool(scene: fn()) { scenarios.run(main, autostart: false, scene) }
 
@@ -83,6 +86,45 @@ test "each problem is reported, and the rest of the survey still counts" with sc
 
         """,
     }
+  })
+}
+
+test "any surveys, in any order, are reported as the model has them" (seed: u32) with scenarios {
+  var rng = random.new(seed), names = List<Text>()
+  series = copy sketches.draw_series(seed)[rng.below(4)..]
+  with_tool(() => {
+    for sketch in series {
+      write_file("{sketch.year}", sketch.bytes())
+      names.push("{sketch.year}")
+    }
+
+    rng.shuffle(edit names)
+    ran = run_command("report {names.join(" ")}")
+    expect ran.exit_code == if series.all(sketch => sketch.problems().is_empty()) { 0 } else { 1 }
+    sections = ran.stdout.split_text("\n\n")
+    expect sections.size == series.size
+    for at, year in model.follow(series.map(sketch => sketch.plain())) {
+      lines = sections[at].lines()
+      expect lines.filter_map(line => line.strip_prefix("Problem: ")).sorted().join("\n")
+        == series[at].problems().sorted().join("\n")
+
+      // The examples above check how a section is worded.
+      expect lines.filter(line => not line.starts_with("Problem: "))
+        == report.section(year, [], []).lines()
+    }
+  })
+}
+
+test "an open outline is reported, whichever survey it's in" with scenarios {
+  faulty = each(u16(2022), 2023, 2024)
+  with_tool(() => {
+    for year in [u16(2022), 2023, 2024] {
+      steps = if year == faulty { "SEN" } else { "SENW" }
+      write_file("{year}", survey_file(year, [patch(1, [outline(0, 0, steps)])]))
+    }
+
+    ran = run_command("report 2022 2023 2024")
+    expect ran.exit_code == 1 and ran.stdout.count("doesn't close") == 1
   })
 }
 

@@ -10,15 +10,15 @@ import ./report
 
 const last_point = 65535
 
-data Point { x: Int, y: Int }
+pub data Point { x: Int, y: Int }
 
 // Each point is one step from the one before.
-data Walk { points: List<Point> }
+pub data Walk { points: List<Point> }
 
-data Figure { is_patch: Bool, number: u32, walks: List<Walk> }
+pub data Figure { is_patch: Bool, number: u32, walks: List<Walk> }
 
 // `corner` is the north-west corner of the model's square.
-data Sketch { year: u16, corner: Point, figures: List<Figure> }
+pub data Sketch { year: u16, corner: Point, figures: List<Figure> }
 
 // Goes east or west, and then north or south, to each stop in turn.
 fn walk_through(stops: [Point]) -> Walk {
@@ -87,7 +87,7 @@ fn draw(edit rng: random.Rng, year: u16, corner: Point) -> Sketch {
   Sketch { year, corner, figures }
 }
 
-fn draw_series(seed: u32) -> List<Sketch> {
+pub fn draw_series(seed: u32) -> List<Sketch> {
   var rng = random.new(seed)
   places = [0, 500, last_point - side]
   corner = Point { x: places[rng.below(3)], y: places[rng.below(3)] }
@@ -109,7 +109,7 @@ fn Walk.bytes(self) -> List<u8> {
   outline(u16(@points[0].x), u16(@points[0].y), letters)
 }
 
-fn Sketch.bytes(self) -> List<u8> {
+pub fn Sketch.bytes(self) -> List<u8> {
   survey_file(@year, @figures.map(figure => {
     outlines = figure.walks.map(walk => walk.bytes())
     if figure.is_patch { patch(figure.number, outlines) } else { block(figure.number, outlines) }
@@ -164,7 +164,7 @@ fn Sketch.plain_patch(self, figure: Figure) -> PlainPatch {
   PlainPatch { number: figure.number, cells: cells_where(at => figure.holds(@cell(at))) }
 }
 
-fn Sketch.plain(self) -> PlainSurvey {
+pub fn Sketch.plain(self) -> PlainSurvey {
   blocks = @figures.filter(figure => not figure.is_patch)
   patches = @figures.filter(figure => figure.is_patch)
   healthy = cells_where(at => {
@@ -175,7 +175,7 @@ fn Sketch.plain(self) -> PlainSurvey {
 }
 
 // These are in no particular order.
-fn Sketch.problems(self) -> List<Text> {
+pub fn Sketch.problems(self) -> List<Text> {
   var found = List<Text>()
   for figure in @figures {
     name = if figure.is_patch { "patch {figure.number}" } else { "block {figure.number}" }
