@@ -63,3 +63,33 @@ test "a wrong trace is noticed" {
   )
   expect check(square_file(2)) == [:retraced(:block, 1)]
 }
+
+fn one_patch(outlines: [List<u8>]) -> List<u8> { survey_file(2024, [patch(5, outlines)]) }
+
+test "cells that have moved are noticed, though the area is the same" {
+  file = one_patch([rectangle(1, 1, 2, 2)])
+  moved = one_patch([rectangle(2, 1, 2, 2)])
+  expect disagreements(moved, Survey(format.parse(file))) == [:filled(:patch, 5)]
+  Legacy.write.answer_next(moved)
+  expect check(file) == [:retraced(:patch, 5)]
+}
+
+test "an open outline isn't taken for an empty one, though neither has cells" {
+  empty = one_patch([outline(1, 1, "SN")])
+  open = one_patch([outline(1, 1, "S")])
+  expect disagreements(open, Survey(format.parse(empty))) == [:filled(:patch, 5)]
+  expect disagreements(empty, Survey(format.parse(open))) == [:filled(:patch, 5)]
+  Legacy.write.answer_next(open)
+  expect check(empty) == [:retraced(:patch, 5)]
+}
+
+test "a trace with too few records or too many is noticed" {
+  Legacy.write.answer_next(each(survey_file(0, []), survey_file(0, [patch(5, []), patch(6, [])])))
+  expect check(one_patch([])) == [:retraced(:patch, 5)]
+}
+
+test "a disagreement's message says what the old reader did" {
+  expect Disagreement.filled(:patch, 5).message() == "the old reader fills other cells for patch 5"
+  expect Disagreement.records.message() == "the old reader finds other records"
+  expect Disagreement.refused("why").message() == "why"
+}
