@@ -7,3 +7,12 @@ printf '?1\n' > map
 outline=000000010001000000000004 steps=63
 printf %s "42504f3107e800000002" "5300000001$outline$steps" "5000000001$outline$steps" > expected
 cmp expected actual
+
+# A report that can't be written mustn't pass for one that lists no problem.
+if [ -c /dev/full ]; then
+  "$PROGRAM" trace 2024 map > survey
+  code=0
+  "$PROGRAM" report survey > /dev/full 2> error || code=$?
+  [ "$code" -eq 3 ]
+  grep -q 'the output is incomplete' error
+fi
