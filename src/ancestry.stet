@@ -94,7 +94,7 @@ fn sweep(runs: [PatchRun]) -> Counts {
   var begun = [List<PatchRun>(), List<PatchRun>()]
   spec var reached = 0
   for at, next in runs {
-    invariant every _, count in counts { count > 0 }
+    // The counts are right for the runs that the sweep has passed.
     invariant every i: Size, j: Size {
       count_for(counts, i, j) == meetings(runs[..at], i, j, cell_limit)
     }
@@ -161,11 +161,9 @@ fn runs_of(patches: [Region], side: Size) -> List<PatchRun> {
   var runs = List<PatchRun>()
   for patch, region in patches {
     invariant every each in runs { each.side == side }
-    invariant lays_out(runs, patches[..patch], side)
 
     spec earlier = runs
     for at, run in region.cells.runs {
-      invariant every each in runs { each.side == side }
       invariant every which: Size, cell: Int {
         depth(runs, side, which, cell)
           == depth(earlier, side, which, cell)

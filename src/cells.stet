@@ -171,15 +171,6 @@ pub spec fn Cells.meets(self, other: Cells) -> Bool {
   any cell: Int { @has(cell) and other.has(cell) }
 }
 
-proof fn common_cells_are_counted(common: Cells, first: Cells, second: Cells, end: Int) {
-  require every cell: Int { common.has(cell) == (first.has(cell) and second.has(cell)) }
-  require end <= cell_limit
-  claim count_covered(common.runs, end) == count_in_both(first, second, end)
-  decreases end
-
-  if end > 0 { common_cells_are_counted(common, first, second, end - 1) }
-}
-
 // This searches `other`, so it's quick even if that holds a whole survey.
 pub fn Cells.intersection(self, other: Cells) -> Cells {
   claim every cell: Int { result.has(cell) == (@has(cell) and other.has(cell)) }
@@ -187,10 +178,6 @@ pub fn Cells.intersection(self, other: Cells) -> Cells {
 
   var common = Cells {}
   for at, run in @runs {
-    invariant every done in common.runs {
-      every next in @runs[at..] { done.start <= next.start }
-    }
-
     // The runs that are done have contributed just the cells that they share with `other`.
     invariant every cell: Int {
       common.has(cell) == (covers(@runs[..at], cell) and other.has(cell))
@@ -199,7 +186,6 @@ pub fn Cells.intersection(self, other: Cells) -> Cells {
     common.extend_within(run, other)
   }
 
-  proof common_cells_are_counted(common, self, other, cell_limit)
   common
 }
 

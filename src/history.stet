@@ -98,12 +98,6 @@ pub fn follow(series: [Survey]) -> List<Year> {
   var years = List<Year>()
   for at, survey in series {
     invariant years.size == at
-    invariant if at > 0 { years[0].measures(series[0], none) }
-    invariant every done in 1..at { years[done].measures(series[done], series[done - 1]) }
-    invariant if at > 0 { years[0].has_parents(series[0], []) }
-    invariant every done in 1..at {
-      years[done].has_parents(series[done], series[done - 1].patches)
-    }
 
     year = if at == 0 {
       describe(survey, none, [])

@@ -107,6 +107,9 @@ fn report_on(files: [cli.File]) -> u8 {
 
   (series, disagreements) = read_series(files)
   (text, has_problem) = compose(series, disagreements)
+
+  // The text has each survey's problems, and those name its file's open outlines.
+  prove every survey in series { report.lists_open_outlines(report.problems(survey), survey) }
   prove every survey in series {
     every parsed: format.SurveyFile {
       if survey.is_read_from(parsed) {

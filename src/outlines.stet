@@ -178,10 +178,6 @@ fn rectangle(
 
   var runs = List<Run>()
   for row in north..south {
-    invariant every x: Coordinate, y: Coordinate {
-      covers(runs, cell_at(x, y)) == (west <= x < east and north <= y < row)
-    }
-
     runs.push(Run { start: cell_at(west, row), end: cell_at(east, row) })
   }
 

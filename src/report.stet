@@ -32,6 +32,8 @@ pub spec fn lists_open_outlines(lines: [Text], survey: Survey) -> Bool {
 }
 
 pub spec fn names_open_outlines(text: [u8], file: SurveyFile) -> Bool {
+  opaque
+
   every record in file.records {
     every index, outline in record.outlines {
       outline.closes()
@@ -51,11 +53,7 @@ pub fn problems(survey: Survey) -> List<Text> {
   claim lists_open_outlines(result, survey)
 
   var found = List<Text>()
-  for at, block in survey.blocks {
-    invariant every done in survey.blocks[..at] { lists_open(found, :block, done) }
-
-    found.append(describe_faults(:block, block))
-  }
+  for block in survey.blocks { found.append(describe_faults(:block, block)) }
 
   for at, patch in survey.patches {
     invariant every block in survey.blocks { lists_open(found, :block, block) }
@@ -68,8 +66,6 @@ pub fn problems(survey: Survey) -> List<Text> {
   }
 
   for overlap in ancestry.overlaps(survey.patches, survey.patches) {
-    invariant lists_open_outlines(found, survey)
-
     if overlap.first >= overlap.second { continue }
     first = survey.patches[overlap.first].number
     second = survey.patches[overlap.second].number
@@ -126,8 +122,7 @@ fn add_lines(edit text: Text, label: Str, lines: [Text]) {
     if (old text).contains(earlier) { text.contains(earlier) }
   }
 
-  for at, line in lines {
-    invariant every done in lines[..at] { text.contains(done) }
+  for line in lines {
     invariant every earlier: Text {
       if (old text).contains(earlier) { text.contains(earlier) }
     }

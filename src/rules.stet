@@ -81,10 +81,7 @@ proof fn cells_give_area(filled: Cells, record: Record, end: Int) {
   claim regions.is_sound(record) or area(record, end) == 0
   decreases end
 
-  if end > 0 {
-    prove cell_at((end - 1) % row_length, (end - 1) / row_length) == end - 1
-    cells_give_area(filled, record, end - 1)
-  }
+  if end > 0 { cells_give_area(filled, record, end - 1) }
 }
 
 proof fn cells_give_area_healthy(
@@ -104,7 +101,6 @@ proof fn cells_give_area_healthy(
   decreases end
 
   if end > 0 {
-    prove cell_at((end - 1) % row_length, (end - 1) / row_length) == end - 1
     cells_give_area_healthy(filled, record, healthy, last, end - 1)
   }
 }

@@ -1,6 +1,6 @@
 // Sorts damaged cells by what the survey before said about them.
 
-import ./cells { Cells, cell_limit, count_covered, count_in_both }
+import ./cells { Cells }
 import ./surveys { Survey, any_holds, any_may_hold }
 
 pub data Damage {
@@ -56,20 +56,8 @@ pub fn measure(damaged: Cells, year: u16, before: read Survey?) -> Damage {
   // No cell is counted as both new and lasting, which would leave a negative number undated.
   claim result.undated >= 0
 
-  proof if before is some(last) { none_is_counted_twice(damaged, last, cell_limit) }
-
   area = damaged.area()
   new = newly_damaged(damaged, year, before).area()
   lasting = if before is some(last) { damaged.intersection(last.damaged).area() } else { 0 }
   Damage { area, new, lasting, undated: area - new - lasting }
-}
-
-proof fn none_is_counted_twice(damaged: Cells, last: Survey, end: Int) {
-  require end <= cell_limit
-  claim count_in_both(damaged, last.healthy, end) + count_in_both(damaged, last.damaged, end)
-    <= count_covered(damaged.runs, end)
-
-  decreases end
-
-  if end > 0 { none_is_counted_twice(damaged, last, end - 1) }
 }

@@ -1,18 +1,6 @@
 // Why a text that has each of a survey's problems names each open outline in its file.
 part of report
 
-pub proof fn contains_inner(text: [u8], middle: [u8], inner: [u8]) {
-  claim if text.contains(middle) and middle.contains(inner) { text.contains(inner) }
-
-  prove every i in 0..=text.size {
-    every j in 0..=middle.size {
-      if appears_at(text, middle, i) and appears_at(middle, inner, j) {
-        appears_at(text, inner, i + j)
-      }
-    }
-  }
-}
-
 pub proof fn problems_name_open_outlines(
   file: SurveyFile,
   survey: Survey,
@@ -33,12 +21,6 @@ pub proof fn problems_name_open_outlines(
     }
   } by {
     is_listed(file, survey, lines, record, index)
-    spec notice = open_notice(record.kind, record.number, index, outline.x, outline.y)
-    prove every line in lines {
-      if line.bytes.contains(notice) { text.contains(notice) }
-    } by {
-      contains_inner(text, line, notice)
-    }
   }
 }
 
