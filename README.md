@@ -41,21 +41,42 @@ Two surveys with 150,000 patches between them take about a second. The old reade
 of the rectangle around a record, so one that spans the whole grid adds about two seconds.
 
 ## What's proved
-These hold for all outlines, once they've been read from a file:
-- A patch's cells are exactly those inside an odd number of its outlines, so an island's are
-  excluded. Its area is the count of those cells.
-- An outline is flagged exactly when it fails to close or leaves the grid, and then its patch or
-  block has no cells.
-- A cell is counted as new exactly when it's damaged now, the survey before is from the previous
-  year, and there the cell lay in a surveyed block, in no patch, and outside the ground that's in
-  doubt around a patch that was left out.
+These hold for any records, once a file's bytes have been parsed into them. They're about runs that
+finish, and don't rule out a panic. src/rules.stet states the first two by the records alone.
+- **Area.** A patch's cells are exactly those inside an odd number of its outlines, so an island's
+  are excluded. Each patch record gets its own figures, and its area is the count of those cells. A
+  survey's total counts each damaged cell once.
+- **New damage.** A cell is counted as new exactly when it's damaged now, the survey before is from
+  the previous year, and in that file the cell lay in a surveyed block, in no patch, and outside the
+  ground that's in doubt. It's counted as lasting exactly when it was damaged in the survey before
+  too, and the rest are undated. A patch is only called a new outbreak if all of it is new.
+- **Bad outlines.** An outline is flagged exactly when it fails to close or leaves the grid, and then
+  its patch or block has no cells. The ground in doubt is exactly the rectangles that reach one cell
+  beyond each of such a patch's outlines. A sound patch puts none in doubt.
+- **Open outlines are reported.** Unless `report` stops at a file that it can't use or output that it
+  can't write, it reads every file, and what it prints names each open outline by its record, place
+  and start, and says that it doesn't close. If there is one, the exit code isn't 0.
+- **Parents.** A patch's parents are exactly the patches of the survey before that share a cell with
+  it, each with the count of those cells. No two patches in a survey have the same number.
+
+The proofs about figures and parents end at the history that `history.follow` works out from a
+series of surveys. Handing it the surveys, and putting its answer into words, is only tested.
 
 ## What's checked on every run
-The old reader fills the same cells, and the old writer's outlines of them read back unchanged.
+- The old reader fills the same cells, and the old writer's outlines of them read back unchanged.
+- The surveys are in order of year before they're compared.
 
 ## What's only tested
-- Reading the file's bytes, and sorting its records into blocks and patches.
-- Which ground is in doubt around a patch that was left out.
-- Pairing each survey with the one before, counting islands, lasting and undated cells, and
-  ancestry. These are compared with a plain model on random maps.
-- The report's text, the exit codes, `trace` and all of the C code, which runs in a sandbox.
+A plain model (src/model.tests) works on 7 by 7 cells. It's given random maps that the old writer
+traced, and random files (src/sketches.tests) with bad outlines, overlapping patches, several blocks
+and shuffled records, against each edge of the grid. The whole command is run on those files too.
+That covers:
+- Parsing a file's bytes into records.
+- Counting islands, naming the earliest ancestor, telling a split from a spread or a merge, and
+  listing the patches that have no descendant.
+- Finding and wording the problems other than open outlines, and listing no problem that isn't there.
+- That each year's section gets that year's figures and problems.
+
+Examples cover the rest: the report's wording and layout, refusals and the other exit codes, noticing
+a disagreement with the old code, `trace`, and surveys as large as the grid. None of the C code is
+proved. It runs in a sandbox.
