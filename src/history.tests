@@ -1,5 +1,5 @@
 import ./format
-import ./helpers { block, patch, rectangle, survey_file }
+import ./helpers { block, outline, patch, rectangle, survey_file }
 
 // Each row is a year, from 2021. A digit is a cell of that patch, and a space wasn't surveyed.
 fn history_of(rows: [Str]) -> List<Year> {
@@ -58,4 +58,28 @@ test "a patch on an island isn't part of the island" {
   expect follow([survey])[0].patches
       .map(each => (each.damage.area, each.islands, each.island_cells))
     == [(16, 1, 8), (1, 0, 0)]
+}
+
+// The count and the area of the islands in a ring whose hole is the 3 by 3 cells from (1, 1).
+fn ring_islands(others: [List<u8>]) -> (Int, Int) {
+  ring = patch(1, [rectangle(0, 0, 5, 5), rectangle(1, 1, 3, 3)])
+  found = follow([Survey(format.parse(survey_file(2024, [ring] + others)))])[0].patches[0]
+  (found.islands, found.island_cells)
+}
+
+test "a hole that another patch fills isn't an island" {
+  ground = block(1, [rectangle(0, 0, 5, 5)])
+  expect ring_islands([ground]) == (1, 9)
+  expect ring_islands([ground, patch(2, [rectangle(1, 1, 3, 3)])]) == (0, 0)
+}
+
+test "a hole isn't an island just because the patch in it has an open outline" {
+  ground = block(1, [rectangle(0, 0, 5, 5)])
+  expect ring_islands([ground, patch(2, [outline(1, 1, "SSSEEENNNWW")])]) == (0, 0)
+}
+
+test "ground that wasn't surveyed is no part of an island" {
+  expect ring_islands([block(1, [rectangle(0, 0, 5, 5), rectangle(1, 1, 3, 3)])]) == (0, 0)
+  expect ring_islands([block(1, [rectangle(0, 0, 5, 2)])]) == (1, 3)
+  expect ring_islands([]) == (0, 0)
 }
