@@ -87,12 +87,12 @@ fn entry(
   }
 
   labels = island_labels(patch.cells)
-  enclosed = cells_where(at => labels[at] >= 0)
+  on_islands = now.healthy.filter(at => labels[at] >= 0)
   PatchEntry {
     number: patch.number,
     damage: damage(patch.cells, before, now),
-    islands: enclosed.count(at => labels[at] == at),
-    island_cells: enclosed.count(at => not now.is_damaged(at)),
+    islands: Set.of(on_islands.map(at => labels[at])).size,
+    island_cells: on_islands.size,
     origin: origin(before, now, patch, parents),
     parents: parents.map(parent => Link { number: parent.number, shared: parent.shared(patch) }),
     oldest,
