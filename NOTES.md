@@ -10,6 +10,9 @@
   cells there can still be called new the next year.
 - **What if a year is missing?** "Last year" is taken at its word. After a gap, patches are matched
   with the latest survey before it, but nothing is called newly damaged.
+- **Is a hole healthy if it's outside the surveyed blocks?** It's taken as unknown, so a survey with no
+  blocks lists no islands. If tracing a hole counts as surveying it, it should be an island, and damage
+  there next year should be new. The patch's area is the same either way.
 
 ## Rules that always hold
 1. A patch's area is its exact count of cells, with healthy islands excluded.
@@ -26,7 +29,8 @@
   another patch. Its number means nothing from one year to the next.
 - A patch's cells that touch at a corner form a wall. So healthy ground that meets the outside only
   at a corner is an island, and two islands that meet at a corner are two.
-- A patch may stand on another's island. Its cells aren't counted among the island's.
+- An island is the healthy ground in one of a patch's holes, even if another patch cuts it in two.
+  Cells that are damaged, in doubt or not surveyed don't count, and a hole with no others is no island.
 - An outline may touch, cross or retrace itself. One with no steps is closed, and encloses nothing.
 - A block with a bad outline is left out whole, so its ground wasn't surveyed.
 - Cells where two patches overlap count in each one's area, and once in the survey's total.

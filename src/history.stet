@@ -15,7 +15,7 @@ pub data PatchEntry {
   number: u32,
   damage: Damage,
   islands: Int,
-  island_cells: Int,  // This leaves out any patch that stands on one of the islands.
+  island_cells: Int,  // Only cells that are known to be healthy count.
   origin: Origin,
   parents: List<Link>,
   oldest: PatchName,  // its earliest ancestor, or else itself
@@ -155,7 +155,7 @@ fn entry(
   patch = survey.patches[index]
   parents = family.parents[index]
   damage = spread.measure(patch.cells, survey.year, before)
-  enclosed = islands.of(patch.cells)
+  enclosed = islands.of(patch.cells, survey.healthy)
   has_sibling = parents.any(parent => family.child_counts[parent.index] > 1)
   ancestors = parents.map(parent => earlier[parent.index].oldest)
   itself = PatchName { year: survey.year, number: patch.number }
@@ -163,7 +163,7 @@ fn entry(
     number: patch.number,
     damage,
     islands: enclosed.count,
-    island_cells: enclosed.cells.area() - enclosed.cells.intersection(survey.damaged).area(),
+    island_cells: enclosed.area,
     origin: ancestry.origin(parents.size, has_sibling, newness(damage)),
     parents: parents.map(parent => Link {
       number: earlier[parent.index].number,

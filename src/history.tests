@@ -54,7 +54,8 @@ test "a patch that ends is only healthy where it was surveyed again" {
 
 test "a patch on an island isn't part of the island" {
   ring = patch(1, [rectangle(0, 0, 5, 5), rectangle(1, 1, 3, 3)])
-  survey = Survey(format.parse(survey_file(2024, [ring, patch(2, [rectangle(2, 2, 1, 1)])])))
+  records = [block(1, [rectangle(0, 0, 5, 5)]), ring, patch(2, [rectangle(2, 2, 1, 1)])]
+  survey = Survey(format.parse(survey_file(2024, records)))
   expect follow([survey])[0].patches
       .map(each => (each.damage.area, each.islands, each.island_cells))
     == [(16, 1, 8), (1, 0, 0)]

@@ -1,4 +1,4 @@
-// Finds the ground that a patch surrounds.
+// Finds the healthy ground that a patch surrounds.
 //
 // Cells that touch at a corner form a wall, as they do for the old writer. So an island stays an
 // island if it touches the outside at a corner, and two that touch each other there are still two.
@@ -6,9 +6,10 @@
 import graph { UnionFind }
 import ./cells { Cells, Run, row_length, row_of }
 
-pub data Islands { count: Int, cells: Cells }
+pub data Islands { count: Int, area: Int }
 
-pub fn of(patch: Cells) -> Islands {
+// An island is the healthy ground in one of the patch's holes.
+pub fn of(patch: Cells, healthy: Cells) -> Islands {
   gaps = patch.complement().runs
   outside = gaps.size
   var groups = UnionFind(), below = 0
@@ -23,15 +24,16 @@ pub fn of(patch: Cells) -> Islands {
     }
   }
 
-  var roots = Set<Int>(), enclosed = List<Run>()
+  var roots = Set<Int>(), area = 0
   for at, gap in gaps {
     root = groups.find(at)
     if root == groups.find(outside) { continue }
-    _ = roots.add(root)
-    enclosed.push(gap)
+    healthy_cells = cells.covered_by([gap]).intersection(healthy).area()
+    if healthy_cells > 0 { _ = roots.add(root) }
+    area += healthy_cells
   }
 
-  Islands { count: roots.size, cells: cells.covered_by(enclosed) }
+  Islands { count: roots.size, area }
 }
 
 // A gap that reaches the west, east or south border runs on from one row to the next.

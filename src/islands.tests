@@ -10,8 +10,9 @@ fn islands_in(picture: Str, corner: Coordinate = 0) -> (Int, Int) {
     }
   }
 
-  found = of(cells.covered_by(runs))
-  (found.count, found.cells.area())
+  patch = cells.covered_by(runs)
+  found = of(patch, patch.complement())
+  (found.count, found.area)
 }
 
 test "a ring has an island, anywhere on the grid" {

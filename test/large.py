@@ -31,10 +31,13 @@ def report(first, second):
     return text
 
 
-# A patch with one island covers the grid, of which only the northern 1,000 rows had been surveyed.
+# A patch with one island covers the grid, of which only the northern 1,000 rows were surveyed.
 text = report(
     [record(b"S", 1, rectangle(0, 0, LAST, 1000))],
-    [record(b"P", 1, rectangle(0, 0, LAST, LAST), rectangle(5, 5, 10, 10))],
+    [
+        record(b"S", 1, rectangle(0, 0, LAST, 1000)),
+        record(b"P", 1, rectangle(0, 0, LAST, LAST), rectangle(5, 5, 10, 10)),
+    ],
 )
 area, new = LAST * LAST - 100, LAST * 1000 - 100
 assert f"Damaged: {area} cells ({new} new, 0 lasting, {area - new} undated)" in text, text
