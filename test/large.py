@@ -26,7 +26,7 @@ def report(first, second):
         with open(str(year), "wb") as file:
             file.write(b"BPO1" + struct.pack(">HI", year, len(records)) + b"".join(records))
     command = [os.environ["PROGRAM"], "report", "2023", "2024"]
-    text = subprocess.run(command, check=True, stdout=subprocess.PIPE, text=True).stdout
+    text = subprocess.check_output(command, text=True, timeout=120)
     assert text.count("The old reader and writer agree.") == 2
     return text
 
@@ -54,3 +54,8 @@ text = report(
 assert "Damaged: 1050000 cells (150000 new, 900000 lasting, 0 undated)" in text
 assert text.count("merged from") == 50000
 assert "merged from #99998 (9 shared), #99999 (9 shared)" in text
+
+# Each of 200 patches has one cell in the north-west of the grid, and one in the south-east.
+pieces = [(rectangle(x, 0, 1, 1), rectangle(LAST - 1 - x, LAST - 1, 1, 1)) for x in range(200)]
+text = report([], [record(b"P", number, *pair) for number, pair in enumerate(pieces)])
+assert "Damaged: 400 cells" in text, text
