@@ -93,3 +93,16 @@ test "a disagreement's message says what the old reader did" {
   expect Disagreement.records.message() == "the old reader finds other records"
   expect Disagreement.refused("why").message() == "why"
 }
+
+type Column = u16 where it <= 65527
+type Row = u16 where it <= 500  // A test keeps each call's result, and the whole grid is too large.
+data Plot { x: Column, y: Row, width: Near, height: Near }
+
+test "the old reader's work follows the outlines, however far apart they lie" (plots: List<Plot>) {
+  outlines = plots.map(plot => rectangle(plot.x, plot.y, plot.width, plot.height))
+  expect check(one_patch(outlines)) == []
+
+  // It fills whole rows, but needs none that no outline crosses.
+  cells_visited = OldSurvey.fill.calls.sum(call => call.result?.size else panic("it returned"))
+  expect cells_visited <= 65535 * plots.sum(plot => plot.height)
+}
