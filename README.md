@@ -38,7 +38,8 @@ survey before, and otherwise *undated*. `ancestry` lists a patch's parents in th
 | 4 | The old code disagrees with the new. The report says where, and gives the new reader's figures. |
 
 Two surveys with 150,000 patches between them take about a second. The old reader visits every cell
-of the rectangle around a record, so one that spans the whole grid adds about two seconds.
+of the rectangle around outlines that have rows in common. So scattered pieces cost little, but a
+record whose outlines cross every row and span the grid's width adds about three seconds.
 
 ## What's proved
 These hold for any records, once a file's bytes have been parsed into them. They're about runs that

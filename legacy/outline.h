@@ -58,6 +58,10 @@ typedef struct { const uint8_t *next, *end; uint16_t year; uint32_t records_left
 int ol_open_survey(ol_input *in, const uint8_t *data, size_t size);
 int ol_read_record(ol_input *in, ol_record *record);
 
+/* Finds the bounds of one of a sound record's outlines, and returns its size in bytes. If it has no
+ * step north or south, north isn't less than south. */
+size_t ol_measure_outline(const uint8_t *outline, ol_window *bounds);
+
 /* Sets a byte for each cell of the window, row by row: 1 if it's the record's, or else 0. A record
  * that isn't sound has no cells. The window has to be as wide as the record's bounds, or wider. */
 void ol_fill(const ol_record *record, ol_window window, uint8_t *cells);

@@ -40,6 +40,12 @@ static int measure(const uint8_t *outline, ol_window *bounds) {
   return x == start_x && y == start_y;
 }
 
+size_t ol_measure_outline(const uint8_t *outline, ol_window *bounds) {
+  *bounds = (ol_window){OL_LAST_POINT, OL_LAST_POINT, 0, 0};
+  measure(outline, bounds);
+  return outline_size(outline);
+}
+
 int ol_open_survey(ol_input *in, const uint8_t *data, size_t size) {
   if (size < SURVEY_HEADER || memcmp(data, "BPO1", 4) != 0) return 0;
   *in = (ol_input){data + SURVEY_HEADER, data + size, get_number(data + 4, 2), get_number(data + 6, 4)};

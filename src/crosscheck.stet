@@ -3,11 +3,11 @@
 import glue
 import ./cells { Cells, Run, cell_at, column_of, row_of }
 import ./format { Kind }
-import ./legacy { Legacy, OldRecord, OldSurvey, Shape, Span }
+import ./legacy { Legacy, OldRecord, OldSurvey, Shape, Span, Strip }
 import ./regions { Region }
 import ./surveys { Survey }
 
-// The old reader takes a byte for each cell, so a large record is filled a band of rows at a time.
+// The old reader takes a byte for each cell, so a large strip is filled a band of rows at a time.
 const band_bytes = 16 << 20
 
 pub type Disagreement =
@@ -36,18 +36,13 @@ pub fn disagreements(file: [u8], survey: Survey) -> List<Disagreement> {
 }
 
 fn compare(old_survey: OldSurvey, kind: Kind, regions: [Region]) -> List<Disagreement> {
-  var theirs = List<(Int, OldRecord)>()
-  for index, record in old_survey.records() {
-    if record.is_patch == (kind == :patch) { theirs.push((index, record)) }
-  }
-
-  if theirs.map(each => each.1.number) != regions.map(region => region.number) { return [:records] }
+  theirs = old_survey.records().filter(record => record.is_patch == (kind == :patch))
+  if theirs.map(each => each.number) != regions.map(region => region.number) { return [:records] }
 
   var found = List<Disagreement>()
   for at, region in regions {
-    (index, record) = theirs[at]
-    if record.is_sound == region.is_left_out()
-        or old_cells(old_survey, index, record) != region.cells {
+    record = theirs[at]
+    if record.is_sound == region.is_left_out() or old_cells(old_survey, record) != region.cells {
       found.push(:filled(kind, region.number))
     }
 
@@ -57,21 +52,24 @@ fn compare(old_survey: OldSurvey, kind: Kind, regions: [Region]) -> List<Disagre
   found
 }
 
-fn old_cells(old_survey: OldSurvey, index: Int, record: OldRecord) -> Cells {
-  width = Int(record.east) - record.west
-  if width == 0 { return Cells() }
+fn old_cells(old_survey: OldSurvey, record: OldRecord) -> Cells {
+  var runs = List<Run>()
+  for strip in record.strips { add_strip(edit runs, old_survey, strip) }
+  cells.covered_by(runs)
+}
+
+fn add_strip(edit runs: List<Run>, old_survey: OldSurvey, strip: Strip) {
+  width = Int(strip.east) - strip.west
+  if width == 0 { return }
 
   band_rows = band_bytes / width
-  var runs = List<Run>()
-  for north in Int(record.north)..Int(record.south) by band_rows {
-    south = min(north + band_rows, record.south)
-    band = old_survey.fill(u32(index), u16(north), u16(south))
+  for north in Int(strip.north)..Int(strip.south) by band_rows {
+    south = min(north + band_rows, strip.south)
+    band = old_survey.fill(strip.index, u16(north), u16(south))
     for y in north..south {
-      add_runs(edit runs, cell_at(record.west, y), band[(y - north) * width..][..width])
+      add_runs(edit runs, cell_at(strip.west, y), band[(y - north) * width..][..width])
     }
   }
-
-  cells.covered_by(runs)
 }
 
 fn add_runs(edit runs: List<Run>, first_cell: Int, row: [u8]) {

@@ -6,16 +6,13 @@ pub data Span { y: u16, west: u16, east: u16 }
 
 pub data Shape { is_patch: Bool, number: u32, spans: List<Span> }
 
-// All of a record's cells lie between its four sides.
-pub data OldRecord {
-  is_patch: Bool,
-  number: u32,
-  is_sound: Bool,
-  west: u16,
-  north: u16,
-  east: u16,
-  south: u16,
-} where west <= east and north <= south
+// The rectangle around those of a record's outlines that have rows in common. The old reader visits
+// every cell of the rectangle that it fills, so this spares it the rows between distant outlines.
+pub data Strip { index: u64, west: u16, north: u16, east: u16, south: u16 }
+  where west <= east and north < south
+
+// All of a record's cells lie in its strips, and no two of those share a row.
+pub data OldRecord { is_patch: Bool, number: u32, is_sound: Bool, strips: List<Strip> }
 
 pub foreign type OldSurvey
 
@@ -26,6 +23,6 @@ pub port Legacy {
   OldSurvey.open(file: [u8]) readonly -> OldSurvey fails glue.LibraryError
   OldSurvey.records(self) readonly -> List<OldRecord>
 
-  // Fills rows north..south of a record, from its west side to its east. Each cell is a 0 or a 1.
-  OldSurvey.fill(self, index: u32, north: u16, south: u16) readonly -> List<u8>
+  // Fills rows north..south of a strip, from its west side to its east. Each cell is a 0 or a 1.
+  OldSurvey.fill(self, index: u64, north: u16, south: u16) readonly -> List<u8>
 }

@@ -46,14 +46,15 @@ test "the writer refuses spans that are empty, touching, out of order or off the
 // Draws the cells that the old reader fills for one patch, with a slash after each row.
 fn filled(outlines: [List<u8>]) -> Text {
   survey = OldSurvey.open(file_of(outlines))
-  record = survey.records()[0]
   var picture = ""
-  for y in record.north..record.south {
-    for cell in survey.fill(0, u16(y), u16(y + 1)) {
-      picture.push(if cell == 1 { '#' } else { '.' })
-    }
+  for strip in survey.records()[0].strips {
+    for y in strip.north..strip.south {
+      for cell in survey.fill(strip.index, u16(y), u16(y + 1)) {
+        picture.push(if cell == 1 { '#' } else { '.' })
+      }
 
-    picture.push('/')
+      picture.push('/')
+    }
   }
 
   picture
@@ -61,10 +62,23 @@ fn filled(outlines: [List<u8>]) -> Text {
 
 test "the reader lists each record with its bounds" {
   file = survey_file(2024, [block(1, [rectangle(2, 3, 4, 5)]), patch(9, [outline(1, 1, "SE")])])
+  strip = Strip { index: 0, west: 2, north: 3, east: 6, south: 8 }
   expect OldSurvey.open(file).records() == [
-    OldRecord { is_patch: false, number: 1, is_sound: true, west: 2, north: 3, east: 6, south: 8 },
-    OldRecord { is_patch: true, number: 9, is_sound: false, west: 0, north: 0, east: 0, south: 0 },
+    OldRecord { is_patch: false, number: 1, is_sound: true, strips: [strip] },
+    OldRecord { is_patch: true, number: 9, is_sound: false, strips: [] },
   ]
+}
+
+test "outlines are filled together just where they have rows in common, in any order" {
+  outlines = [
+    rectangle(9, 900, 1, 1),
+    rectangle(0, 2, 1, 2),
+    outline(50, 1, each("", "EW")),
+    rectangle(7, 4, 2, 1),
+    rectangle(4, 1, 1, 1),
+    rectangle(2, 0, 1, 3),
+  ]
+  expect filled(outlines) == "..#../..#.#/#.#../#..../##/#/"
 }
 
 test "the reader leaves an island empty, whichever way it runs" {

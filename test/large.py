@@ -59,3 +59,8 @@ assert "merged from #99998 (9 shared), #99999 (9 shared)" in text
 pieces = [(rectangle(x, 0, 1, 1), rectangle(LAST - 1 - x, LAST - 1, 1, 1)) for x in range(200)]
 text = report([], [record(b"P", number, *pair) for number, pair in enumerate(pieces)])
 assert "Damaged: 400 cells" in text, text
+
+# Three patches each have 30,000 cells, scattered over the whole grid.
+spots = [[rectangle((y * 7919 + x) % LAST, y * 2, 1, 1) for y in range(30000)] for x in range(3)]
+text = report([], [record(b"P", number, *cells) for number, cells in enumerate(spots)])
+assert "Damaged: 90000 cells" in text, text
