@@ -58,7 +58,9 @@ finish, and don't rule out a panic. src/rules.stet states the first two by the r
   can't write, it reads every file, and what it prints names each open outline by its record, place
   and start, and says that it doesn't close. If there is one, the exit code isn't 0.
 - **Parents.** A patch's parents are exactly the patches of the survey before that share a cell with
-  it, each with the count of those cells. No two patches in a survey have the same number.
+  it, each with the count of those cells. No two patches in a survey have the same number. A
+  patch is called merged exactly when it lists several parents, and only called spread if some of it
+  is new.
 
 The proofs about figures and parents end at the history that `history.follow` works out from a
 series of surveys. Handing it the surveys, and putting its answer into words, is only tested.
@@ -73,8 +75,8 @@ traced, and random files (src/sketches.tests) with bad outlines, overlapping pat
 and shuffled records, against each edge of the grid. The whole command is run on those files too.
 That covers:
 - Parsing a file's bytes into records.
-- Counting islands, naming the earliest ancestor, telling a split from a spread or a merge, and
-  listing the patches that have no descendant.
+- Counting islands, naming the earliest ancestor, telling whether a parent split, listing no parent
+  twice, and listing the patches that have no descendant.
 - Finding and wording the problems other than open outlines, and listing no problem that isn't there.
 - That each year's section gets that year's figures and problems.
 

@@ -26,6 +26,18 @@ spec fn PatchEntry.is_outbreak_only_if_new(self) -> Bool {
   @origin != :outbreak or (@parents.is_empty() and @damage.area > 0 and @damage.new == @damage.area)
 }
 
+// A merge has several parents, a patch with no parent isn't said to come from one, and "spread"
+// calls some of the patch new.
+spec fn PatchEntry.origin_fits(self) -> Bool {
+  match @origin {
+    :outbreak | :first_seen => @parents.is_empty()
+    :continued => @parents.size == 1 and @damage.new == 0
+    :spread => @parents.size == 1 and @damage.new > 0
+    :split => @parents.size == 1
+    :merged | :split_and_merged => @parents.size > 1
+  }
+}
+
 // A patch of the survey before that has no child. `healthy` of its cells are now known to be so.
 pub data Ended { number: u32, area: Int, healthy: Int }
 
@@ -92,7 +104,7 @@ pub fn follow(series: [Survey]) -> List<Year> {
   claim every at in 1..series.size { result[at].has_parents(series[at], series[at - 1].patches) }
 
   claim every year in result {
-    every patch in year.patches { patch.is_outbreak_only_if_new() }
+    every patch in year.patches { patch.is_outbreak_only_if_new() and patch.origin_fits() }
   }
 
   var years = List<Year>()
@@ -116,7 +128,7 @@ fn describe(survey: Survey, before: read Survey?, earlier: [PatchEntry]) -> Year
   proved require are_entries_for(earlier, patches_of(before))
   claim result.measures(survey, before)
   claim result.has_parents(survey, patches_of(before))
-  claim every patch in result.patches { patch.is_outbreak_only_if_new() }
+  claim every patch in result.patches { patch.is_outbreak_only_if_new() and patch.origin_fits() }
 
   family = if before is some(last) {
     ancestry.match_patches(last.patches, survey.patches)
@@ -150,7 +162,7 @@ fn entry(
   claim result.has_parents(survey.patches[index], patches_of(before))
   claim result.number == survey.patches[index].number
   claim result.damage.measures(survey.patches[index].cells, survey.year, before)
-  claim result.is_outbreak_only_if_new()
+  claim result.is_outbreak_only_if_new() and result.origin_fits()
 
   patch = survey.patches[index]
   parents = family.parents[index]

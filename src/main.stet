@@ -133,6 +133,11 @@ fn trace(year: u16, map: cli.File) -> u8 {
 }
 
 fn run(command: Command) -> u8 {
+  // No survey that the command line names is passed over.
+  claim if succeeds and command is :report(files) {
+    every file in files { io.read(file.path(), _) returned _ }
+  }
+
   match command {
     :report(files) => report_on(files)
     :trace(year, map) => trace(year, map)
@@ -140,6 +145,10 @@ fn run(command: Command) -> u8 {
 }
 
 fn main() -> u8 {
+  // The exit code is the report's own, and isn't 0 if the report stopped early.
+  claim every report_on(_) returned code { result == code }
+  claim if result == 0 and report_on called { report_on returned _ }
+
   command = cli.read<Command>("beetle") catch e { return cli.report(e) }
   run(command) catch failure {
     match failure {
