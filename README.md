@@ -27,7 +27,8 @@ order. This one ends:
 
 A damaged cell is *new* if it was surveyed and healthy last year, *lasting* if it was damaged in the
 survey before, and otherwise *undated*. `ancestry` lists a patch's parents in the survey before, and
-`since` names its earliest ancestor.
+`since` names its earliest ancestor. `islands` counts the patch's holes that hold ground which was
+surveyed and is healthy, and gives the area of that ground.
 
 | Exit code | Meaning |
 |-|-|
@@ -36,6 +37,7 @@ survey before, and otherwise *undated*. `ancestry` lists a patch's parents in th
 | 2 | A file or an argument can't be used. Nothing is reported. |
 | 3 | The output couldn't be written. |
 | 4 | The old code disagrees with the new. The report says where, and gives the new reader's figures. |
+| 141 | The output went to a pipe that was closed early, as by `head`. There's no message. |
 
 Two surveys with 150,000 patches between them take about a second. The old reader visits every cell
 of the rectangle around outlines that have rows in common. So scattered pieces cost little, but a

@@ -16,3 +16,9 @@ if [ -c /dev/full ]; then
   [ "$code" -eq 3 ]
   grep -q 'the output is incomplete' error
 fi
+
+# Nor may output that its reader stopped taking. This survey is larger than any pipe's buffer.
+awk 'BEGIN { for (y = 0; y < 20000; y++) print "1.1.1.1.1.1.1.1.1.1\n" }' > map
+{ "$PROGRAM" trace 2024 map 2> error || echo $? > code; } | true
+[ "$(cat code)" -eq 141 ]
+[ ! -s error ]
