@@ -7,12 +7,16 @@
   edge or an island's, so the rest can't give an exact area. The whole patch is left out.
 - **Where was a patch that was left out?** Nobody knows. The rectangle around each of its outlines,
   and one cell beyond, is treated as not surveyed. If the real patch reached further than that, its
-  cells there can still be called new the next year.
+  cells there can still be called new the next year: if only the west side of a 10 by 10 patch was
+  stored, 90 of its cells are. The alternative is to doubt the whole block, and lose its real new damage.
 - **What if a year is missing?** "Last year" is taken at its word. After a gap, patches are matched
   with the latest survey before it, but nothing is called newly damaged.
 - **Is a hole healthy if it's outside the surveyed blocks?** It's taken as unknown, so a survey with no
   blocks lists no islands. If tracing a hole counts as surveying it, it should be an island, and damage
   there next year should be new. The patch's area is the same either way.
+- **Should every pair of overlapping patches be listed?** Each is, so a faulty file with 3,000 patches on
+  one spot gives 4.5 million lines and takes 630 MB, and ten times as many would exhaust most machines.
+  One line for each patch would avoid that, but wouldn't name all that it overlaps.
 
 ## Rules that always hold
 1. A patch's area is its exact count of cells, with healthy islands excluded.
@@ -39,6 +43,7 @@
   one parent it's "split from" it if the parent has another child, and else "spread from" it if it
   has new cells, or "continues". With several it's "merged from" them, or "split and merged" if one
   of them has another child.
+- Patches, and each one's parents, are listed in their file's order, and not by number.
 - Ancestry doesn't skip a survey. If a patch was left out or not surveyed in one, its line restarts.
 - Of two earliest ancestors from the same year, the one with the lower number is named.
 - Two surveys of the same year are refused, as is a file that's damaged or repeats a record's number.
