@@ -46,6 +46,7 @@ None.
 - In a text map, the ground beyond the end of a short line wasn't surveyed.
 
 With `--reach N`, where N is a whole number from 1 to 200:
+- Giving the option twice is refused.
 - Distance is the straight line between cells' centres, and between patches it's that of their closest
   cells. "Within reach" is at most N, exactly. It's the same N after a missing year.
 - A patch with no parent is "near" its source, even if it's undated. Exact distances choose the source,

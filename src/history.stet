@@ -1,6 +1,7 @@
 // Follows patches through a series of surveys.
 
 import ./ancestry { Family, Newness, Origin }
+import ./distance { Reach }
 import ./islands
 import ./regions { Region }
 import ./spread { Damage }
@@ -45,6 +46,8 @@ pub data Year {
   year: u16,
   year_before: u16?,
   total: Damage,
+  new_within_reach: Int?,     // none without a reach, or without last year's survey
+  at_risk: Int?,              // none without a reach
   patches: List<PatchEntry>,  // one for each patch of the survey, in the same order
   ended: List<Ended>,
 }
@@ -91,7 +94,7 @@ spec fn patches_of(survey: read Survey?) -> [Region] {
   if survey is some(found) { found.patches } else { [] }
 }
 
-pub fn follow(series: [Survey]) -> List<Year> {
+pub fn follow(series: [Survey], reach: Reach? = none) -> List<Year> {
   require every at in 1..series.size { series[at - 1].year < series[at].year }
 
   // Each survey is measured against the one just before it, and the first against none.
@@ -112,9 +115,9 @@ pub fn follow(series: [Survey]) -> List<Year> {
     invariant years.size == at
 
     year = if at == 0 {
-      describe(survey, none, [])
+      describe(survey, none, [], reach)
     } else {
-      describe(survey, series[at - 1], years[at - 1].patches)
+      describe(survey, series[at - 1], years[at - 1].patches, reach)
     }
 
     years.push(year)
@@ -124,7 +127,7 @@ pub fn follow(series: [Survey]) -> List<Year> {
 }
 
 // `earlier` has the entries for the patches in `before`.
-fn describe(survey: Survey, before: read Survey?, earlier: [PatchEntry]) -> Year {
+fn describe(survey: Survey, before: read Survey?, earlier: [PatchEntry], reach: Reach?) -> Year {
   proved require are_entries_for(earlier, patches_of(before))
   claim result.measures(survey, before)
   claim result.has_parents(survey, patches_of(before))
@@ -140,6 +143,12 @@ fn describe(survey: Survey, before: read Survey?, earlier: [PatchEntry]) -> Year
     year: survey.year,
     year_before: before?.year,
     total: spread.measure(survey.damaged, survey.year, before),
+    new_within_reach: if reach is some(limit) {
+      spread.new_within_reach(survey, before, limit)
+    } else {
+      none
+    },
+    at_risk: reach.map(limit => spread.at_risk(survey, limit)),
     patches: List.filled_by(survey.patches.size, at => entry(survey, at, before, earlier, family)),
     ended: if before is some(last) { ended(last, survey, family) } else { [] },
   }

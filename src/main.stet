@@ -4,6 +4,7 @@ import cli
 import io
 import system
 import ./crosscheck
+import ./distance { Reach }
 import ./format
 import ./history
 import ./maps
@@ -12,12 +13,17 @@ import ./surveys { Survey }
 
 // Measures how patches of beetle-killed trees spread, merge and split.
 type Command =
-  | report(surveys: Files)           // report each year's new damage, and each patch's ancestry
+  | report(surveys: Files, Options)  // report each year's new damage, and each patch's ancestry
   | trace(year: u16, map: cli.File)  // write a survey file for a text map to standard output
 
 type Files = List<cli.File> where it.size > 0
 
+data Options {
+  reach: Reach?,  // look up to N cells away for each patch's source, and for forest at risk
+}
+
 Command is cli.Cli
+Options is cli.Cli { reach as "--reach N" }
 
 // Each case holds the message for the user.
 type Failure = bad_input(Text) | output_lost(Text)
@@ -65,7 +71,7 @@ fn read_series(files: [cli.File]) -> (List<Survey>, Map<u16, List<Text>>) {
 }
 
 // Returns the whole report, and whether it lists a problem.
-fn compose(series: [Survey], disagreements: Map<u16, List<Text>>) -> (Text, Bool) {
+fn compose(series: [Survey], disagreements: Map<u16, List<Text>>, reach: Reach?) -> (Text, Bool) {
   claim every survey in series {
     every problem in report.problems(survey) { result.0.contains(problem) }
   }
@@ -73,7 +79,7 @@ fn compose(series: [Survey], disagreements: Map<u16, List<Text>>) -> (Text, Bool
   claim result.1 == any survey in series { not report.problems(survey).is_empty() }
 
   var sections = List<Text>(), has_problem = false
-  for at, year in history.follow(series) {
+  for at, year in history.follow(series, reach) {
     invariant sections.size == at
     invariant every done in 0..at {
       every problem in report.problems(series[done]) { sections[done].contains(problem) }
@@ -90,7 +96,7 @@ fn compose(series: [Survey], disagreements: Map<u16, List<Text>>) -> (Text, Bool
   (sections.join("\n"), has_problem)
 }
 
-fn report_on(files: [cli.File]) -> u8 {
+fn report_on(files: [cli.File], reach: Reach?) -> u8 {
   // The report names each open outline in each file, and then the exit code isn't 0.
   claim if succeeds { print returned _ }
   claim before print(text) {
@@ -106,7 +112,7 @@ fn report_on(files: [cli.File]) -> u8 {
   }
 
   (series, disagreements) = read_series(files)
-  (text, has_problem) = compose(series, disagreements)
+  (text, has_problem) = compose(series, disagreements, reach)
 
   // The text has each survey's problems, and those name its file's open outlines.
   prove every survey in series { report.lists_open_outlines(report.problems(survey), survey) }
@@ -134,22 +140,22 @@ fn trace(year: u16, map: cli.File) -> u8 {
 
 fn run(command: Command) -> u8 {
   // No survey that the command line names is passed over.
-  claim if succeeds and command is :report(files) {
+  claim if succeeds and command is :report(files, _) {
     every file in files { io.read(file.path(), _) returned _ }
   }
 
   match command {
-    :report(files) => report_on(files)
+    :report(files, options) => report_on(files, options.reach)
     :trace(year, map) => trace(year, map)
   }
 }
 
 fn main() -> u8 {
   // The exit code is the report's own, and isn't 0 if the report stopped early.
-  claim every report_on(_) returned code { result == code }
+  claim every report_on(_, _) returned code { result == code }
   claim if result == 0 and report_on called { report_on returned _ }
 
-  command = cli.read<Command>("beetle") catch e { return cli.report(e) }
+  command = cli.read<Command>("beetle", reject_repeats: true) catch e { return cli.report(e) }
   run(command) catch failure {
     match failure {
       :bad_input(message) => io.report(2, "beetle: {system.unquoted_line(message)}")

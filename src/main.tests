@@ -90,6 +90,8 @@ test "each problem is reported, and the rest of the survey still counts" with sc
 }
 
 test "any surveys, in any order, are reported as the model has them" (seed: u32) with scenarios {
+  reach = each(model.reaches_to_try())
+  option = if reach is some(limit) { "--reach {limit} " } else { "" }
   var rng = random.new(seed), names = List<Text>()
   series = copy sketches.draw_series(seed)[rng.below(4)..]
   with_tool(() => {
@@ -99,11 +101,11 @@ test "any surveys, in any order, are reported as the model has them" (seed: u32)
     }
 
     rng.shuffle(edit names)
-    ran = run_command("report {names.join(" ")}")
+    ran = run_command("report {option}{names.join(" ")}")
     expect ran.exit_code == if series.all(sketch => sketch.problems().is_empty()) { 0 } else { 1 }
     sections = ran.stdout.split_text("\n\n")
     expect sections.size == series.size
-    for at, year in model.follow(series.map(sketch => sketch.plain())) {
+    for at, year in model.follow(series.map(sketch => sketch.plain()), reach) {
       lines = sections[at].lines()
       expect lines.filter_map(line => line.strip_prefix("Problem: ")).sorted().join("\n")
         == series[at].problems().sorted().join("\n")
@@ -176,5 +178,50 @@ test "report prints nothing unless it can read every file" with scenarios {
     expect run_command("report a short") == refusal("short: the file is cut short")
     expect run_command("report a a") == refusal("a: it's a second survey for 2024")
     expect run_command("report").exit_code == 2
+  })
+}
+
+test "a reach is a whole number from 1 to 200" with scenarios {
+  reach = each("0", "201", "-1", "1.5", "2.0", "1e2", "0x10", "1_0", "two", "18446744073709551617")
+  with_tool(() => {
+    write_file("a", survey_file(2049, [patch(1, [rectangle(2, 2, 3, 3)])]))
+    ran = run_command("report --reach {reach} a")
+    expect ran.exit_code == 2 and ran.stdout == "" and ran.stderr.contains("reach")
+    expect run_command("report a --reach").exit_code == 2
+    expect run_command("report --reach {reach} --reach 5 a").exit_code == 2
+  })
+}
+
+test "an island is at risk, and new cells are only counted a year on" with scenarios {
+  with_tool(() => {
+    write_file("a", maps.trace(2023, "111?..\n1.1?..\n111?..\n"))
+    write_file("b", maps.trace(2024, "111...\n111111\n111...\n"))
+    write_file("c", maps.trace(2026, "1\n"))
+    expect run_command("report --reach 1 a b c") == CommandResult {
+      stdout: """
+        Survey 2023, the first
+        Damaged: 8 cells (0 new, 0 lasting, 8 undated)
+        At risk: 1 cell
+        patch  area  new  lasting  undated  islands     since    ancestry
+           #1     8    0        0        8  1 (1 cell)  2023 #1  first seen
+        The old reader and writer agree.
+
+        Survey 2024, compared with 2023
+        Damaged: 12 cells (3 new, 8 lasting, 1 undated)
+        New within reach: 1 of 3
+        At risk: 6 cells
+        patch  area  new  lasting  undated  islands  since    ancestry
+           #1    12    3        8        1  0        2023 #1  spread from #1 (8 shared)
+        The old reader and writer agree.
+
+        Survey 2026, compared with 2024 (none from 2025, so nothing is called new)
+        Damaged: 1 cell (0 new, 1 lasting, 0 undated)
+        At risk: 0 cells
+        patch  area  new  lasting  undated  islands  since    ancestry
+           #1     1    0        1        0  0        2023 #1  continues #1 (1 shared)
+        The old reader and writer agree.
+
+        """,
+    }
   })
 }

@@ -3,6 +3,7 @@
 import random
 import ./ancestry { Origin }
 import ./crosscheck
+import ./distance { Reach }
 import ./format
 import ./history { Ended, Link, PatchEntry, PatchName, Year }
 import ./maps
@@ -22,6 +23,14 @@ pub fn cells_where(is_wanted: fn(Int) -> Bool) -> List<Int> {
 pub fn PlainPatch.shared(self, other: PlainPatch) -> Int { @cells.count(at => other.cells.has(at)) }
 
 fn PlainSurvey.is_damaged(self, at: Int) -> Bool { @patches.any(patch => patch.cells.has(at)) }
+
+fn squared_distance(a: Int, b: Int) -> Int {
+  (a % side - b % side).pow(2) + (a / side - b / side).pow(2)
+}
+
+fn PlainSurvey.reaches(self, at: Int, reach: Reach) -> Bool {
+  @patches.any(patch => patch.cells.any(cell => squared_distance(cell, at) <= reach * reach))
+}
 
 // Gives each cell outside the patch the lowest label that it can reach, where the border's is -1.
 fn island_labels(walls: [Int]) -> List<Int> {
@@ -111,7 +120,13 @@ fn ended(before: PlainSurvey, now: PlainSurvey) -> List<Ended> {
   })
 }
 
-pub fn follow(series: [PlainSurvey]) -> List<Year> {
+fn new_within_reach(before: PlainSurvey, now: PlainSurvey, reach: Reach?) -> Int? {
+  limit = try reach
+  if before.year + 1 != now.year { return none }
+  before.healthy.count(at => now.is_damaged(at) and before.reaches(at, limit))
+}
+
+pub fn follow(series: [PlainSurvey], reach: Reach?) -> List<Year> {
   var years = List<Year>(), earlier = List<PatchEntry>()
   var before = PlainSurvey { year: 0, patches: [], healthy: [] }
   for now in series {
@@ -120,6 +135,8 @@ pub fn follow(series: [PlainSurvey]) -> List<Year> {
       year: now.year,
       year_before: if years.is_empty() { none } else { before.year },
       total: damage(cells_where(at => now.is_damaged(at)), before, now),
+      new_within_reach: new_within_reach(before, now, reach),
+      at_risk: reach.map(limit => now.healthy.count(at => now.reaches(at, limit))),
       patches: earlier,
       ended: ended(before, now),
     })
@@ -129,6 +146,9 @@ pub fn follow(series: [PlainSurvey]) -> List<Year> {
 
   years
 }
+
+// From 9 up, all of the square is within reach.
+pub fn reaches_to_try() -> List<Reach?> { [none, 1, 2, 3, 5, 200] }
 
 pub fn read_and_crosscheck(file: [u8]) -> Survey {
   survey = Survey(format.parse(file))
@@ -164,6 +184,8 @@ test "the history of maps that the old writer traced agrees with the model" (see
     draw(edit rng, 2022),
     draw(edit rng, 2024),
   ]
-  expect history.follow(drawings.map(drawing => read_and_crosscheck(drawing.traced())))
-    == follow(drawings.map(drawing => drawing.plain()))
+  series = drawings.map(drawing => read_and_crosscheck(drawing.traced()))
+  for reach in reaches_to_try() {
+    expect history.follow(series, reach) == follow(drawings.map(drawing => drawing.plain()), reach)
+  }
 }

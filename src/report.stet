@@ -102,6 +102,8 @@ pub fn section(year: Year, faults: [Text], disagreements: [Text]) -> Text {
   var text = "{heading(year)}\n"
   text.add("Damaged: {cell_count(total.area)} ")
   text.add("({total.new} new, {total.lasting} lasting, {total.undated} undated)\n")
+  if year.new_within_reach is some(count) { text.add("New within reach: {count} of {total.new}\n") }
+  if year.at_risk is some(count) { text.add("At risk: {cell_count(count)}\n") }
   text.add(patch_table(year.patches))
   if year.year_before is some(before) {
     for ended in year.ended {

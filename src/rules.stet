@@ -2,6 +2,7 @@
 // Nothing here runs.
 
 import ./cells { Cells, Coordinate, cell_at, cell_limit, count_covered, count_in_both, row_length }
+import ./distance { Reach }
 import ./format { Record, SurveyFile }
 import ./history
 import ./regions { holds }
@@ -29,9 +30,11 @@ spec fn area_healthy(record: Record, last: SurveyFile, end: Int) -> Int {
 }
 
 // This is about any patch of any file: the one at `index` among the patches of `files[at]`.
+// The figures are the same with any reach, or none.
 pub proof fn figures_follow_from_records(
   files: [SurveyFile],
   series: [Survey],
+  reach: Reach?,
   at: Size,
   index: Size,
 ) {
@@ -43,23 +46,23 @@ pub proof fn figures_follow_from_records(
   spec has_last_year = at > 0 and files[at - 1].year + 1 == files[at].year
 
   // A patch's area is its count of cells, and is 0 if one of its outlines is open.
-  claim if history.follow(series) returns years {
+  claim if history.follow(series, reach) returns years {
     years[at].patches[index].damage.area == area(record, cell_limit)
   }
 
-  claim if history.follow(series) returns years
+  claim if history.follow(series, reach) returns years
       and any outline in record.outlines { not outline.closes() } {
     years[at].patches[index].damage.area == 0
   }
 
   // Its new damage is those of its cells that last year's file shows as healthy.
-  claim if history.follow(series) returns years {
+  claim if history.follow(series, reach) returns years {
     years[at].patches[index].damage.new
       == if has_last_year { area_healthy(record, files[at - 1], cell_limit) } else { 0 }
   }
 
   // So no more of it is called new than was surveyed last year.
-  claim if history.follow(series) returns years {
+  claim if history.follow(series, reach) returns years {
     years[at].patches[index].damage.new
       <= if has_last_year { area_surveyed(record, files[at - 1], cell_limit) } else { 0 }
   }

@@ -201,8 +201,11 @@ pub fn Sketch.problems(self) -> List<Text> {
 
 test "the history of any records agrees with the model" (seed: u32) {
   sketches = draw_series(seed)
-  expect history.follow(sketches.map(sketch => model.read_and_crosscheck(sketch.bytes())))
-    == model.follow(sketches.map(sketch => sketch.plain()))
+  series = sketches.map(sketch => model.read_and_crosscheck(sketch.bytes()))
+  plain = sketches.map(sketch => sketch.plain())
+  for reach in model.reaches_to_try() {
+    expect history.follow(series, reach) == model.follow(plain, reach)
+  }
 }
 
 test "each problem is listed once, and none is made up" (seed: u32) {
@@ -222,7 +225,8 @@ test "the sketches have every kind of problem and origin, and islands by the far
   var origins = Set<Origin>(), far_islands = 0
   for sketches in series {
     is_far = sketches[0].corner == Point { x: last_point - side, y: last_point - side }
-    for entry in model.follow(sketches.map(each => each.plain())).flat_map(year => year.patches) {
+    for entry in model.follow(sketches.map(each => each.plain()), none)
+        .flat_map(year => year.patches) {
       _ = origins.add(entry.origin)
       if is_far { far_islands += entry.islands }
     }

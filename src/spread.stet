@@ -1,6 +1,7 @@
 // Sorts damaged cells by what the survey before said about them.
 
 import ./cells { Cells }
+import ./distance { Reach }
 import ./surveys { Survey, any_holds, any_may_hold }
 
 pub data Damage {
@@ -60,4 +61,17 @@ pub fn measure(damaged: Cells, year: u16, before: read Survey?) -> Damage {
   new = newly_damaged(damaged, year, before).area()
   lasting = if before is some(last) { damaged.intersection(last.damaged).area() } else { 0 }
   Damage { area, new, lasting, undated: area - new - lasting }
+}
+
+// Counts the new cells that are within reach of last year's damage, if there's a survey from then.
+pub fn new_within_reach(survey: Survey, before: read Survey?, reach: Reach) -> Int? {
+  last = try before
+  if Int(last.year) + 1 != survey.year { return none }
+  new = newly_damaged(survey.damaged, survey.year, before)
+  new.intersection(distance.around(last.damaged, reach)).area()
+}
+
+// Counts the healthy cells that are within reach of the survey's own damage.
+pub fn at_risk(survey: Survey, reach: Reach) -> Int {
+  survey.healthy.intersection(distance.around(survey.damaged, reach)).area()
 }
