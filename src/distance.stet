@@ -50,3 +50,9 @@ pub fn around(area: Cells, reach: Reach) -> Cells {
 
   cells.covered_by(runs)
 }
+
+// Between the two spans' closest cells.
+pub fn Span.squared_distance(self, other: Span) -> Int {
+  across = max(max(other.west - @east, @west - other.east), 0)
+  across * across + (other.y - @y) * (other.y - @y)
+}

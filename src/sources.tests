@@ -1,0 +1,70 @@
+import random
+import ./format
+import ./helpers { patch, rectangle, survey_file }
+
+data Box { number: u32, x: Int, y: Int, width: Size = 1, height: Size = 1 }
+
+fn Box.region(self) -> Region {
+  record = patch(@number, [rectangle(u16(@x), u16(@y), @width, @height)])
+  Region(format.parse(survey_file(0, [record])).records[0])
+}
+
+fn nearest(boxes: [Box], to: Box, reach: Reach) -> Nearest? {
+  Finder(boxes.map(box => box.region())).nearest(to.region().cells, reach)
+}
+
+fn spot(number: u32, x: Int, y: Int) -> Box { Box { number, x, y } }
+
+test "exact distances choose the nearest, and a tie goes to the lower number" {
+  expect nearest([spot(1, 3, 12), spot(9, 7, 13)], spot(0, 5, 13), 3)?.number == 9
+  expect nearest([spot(7, 5, 0), spot(4, 3, 4), spot(6, 0, 5)], spot(0, 0, 0), 5)
+    == Nearest { index: 1, number: 4, squared_distance: 25 }
+}
+
+test "a patch just beyond reach isn't found, nor one with no cells" {
+  expect nearest([spot(1, 1, 1)], spot(0, 0, 0), 1) is none
+  expect nearest([spot(1, 120, 160)], spot(0, 0, 0), 200) is not none
+  expect nearest([spot(1, 200, 1)], spot(0, 0, 0), 200) is none
+  expect nearest([Box { ..spot(1, 1, 0), width: 0 }], spot(0, 0, 0), 5) is none
+}
+
+test "the end of one row is far from the start of the next" {
+  expect nearest([spot(1, last_point - 1, 4)], spot(0, 0, 5), 200) is none
+  expect nearest([spot(1, 0, 5)], spot(0, last_point - 1, 4), 200) is none
+}
+
+test "a patch isn't hidden by the shorter ones that overlap it" {
+  bar = Box { ..spot(5, 0, 0), width: 20 }
+  expect nearest([bar, spot(1, 1, 0), spot(2, 2, 0), spot(3, 3, 0)], spot(0, 20, 0), 1)?.number == 5
+}
+
+fn Box.squared_distance(self, other: Box) -> Int {
+  across = [0, other.x - (@x + @width - 1), @x - (other.x + other.width - 1)].max() else 0
+  down = [0, other.y - (@y + @height - 1), @y - (other.y + other.height - 1)].max() else 0
+  across * across + down * down
+}
+
+test "the search finds what trying every patch finds" (seed: u32) {
+  var rng = random.new(seed)
+  side = [10, 40, 500][rng.below(3)]
+  corner = [0, last_point - side - 8][rng.below(2)]
+  reach = 1 + rng.below(side * 2 / 5)
+  var boxes = List.filled_by(1 + rng.below(20), at => Box {
+    number: u32(at),
+    x: corner + rng.below(side + 1),
+    y: corner + rng.below(side + 1),
+    width: 1 + rng.below(8),
+    height: 1 + rng.below(3),
+  })
+
+  rng.shuffle(edit boxes)
+  (to, others) = (boxes[0], boxes[1..])
+  expected = others
+    .map(box => (box.squared_distance(to), box.number))
+    .filter(each => each.0 <= reach * reach)
+    .min()
+
+  expect nearest(others, to, reach)
+      .map(found => (found.squared_distance, others[found.index].number))
+    == expected
+}
