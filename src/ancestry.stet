@@ -229,6 +229,7 @@ pub fn match_patches(before: [Region], now: [Region]) -> Family {
 pub table Origin   | label: Str {
   outbreak         | "new outbreak"
   first_seen       | "first seen"
+  near             | "near"
   continued        | "continues"
   spread           | "spread from"
   split            | "split from"

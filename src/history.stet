@@ -4,6 +4,7 @@ import ./ancestry { Family, Newness, Origin }
 import ./distance { Reach }
 import ./islands
 import ./regions { Region }
+import ./sources { Source }
 import ./spread { Damage }
 import ./surveys { Survey }
 
@@ -19,6 +20,7 @@ pub data PatchEntry {
   island_cells: Int,  // Only cells that are known to be healthy count.
   origin: Origin,
   parents: List<Link>,
+  source: Source?,
   oldest: PatchName,  // its earliest ancestor, or else itself
 }
 
@@ -31,7 +33,7 @@ spec fn PatchEntry.is_outbreak_only_if_new(self) -> Bool {
 // calls some of the patch new.
 spec fn PatchEntry.origin_fits(self) -> Bool {
   match @origin {
-    :outbreak | :first_seen => @parents.is_empty()
+    :outbreak | :first_seen | :near => @parents.is_empty()
     :continued => @parents.size == 1 and @damage.new == 0
     :spread => @parents.size == 1 and @damage.new > 0
     :split => @parents.size == 1
@@ -39,8 +41,9 @@ spec fn PatchEntry.origin_fits(self) -> Bool {
   }
 }
 
-// A patch of the survey before that has no child. `healthy` of its cells are now known to be so.
-pub data Ended { number: u32, area: Int, healthy: Int }
+// A patch of the survey before that has no child. `healthy` of its cells are now known to be so,
+// and it's the source of the patches in `moved_to`.
+pub data Ended { number: u32, area: Int, healthy: Int, moved_to: List<u32> = [] }
 
 pub data Year {
   year: u16,
@@ -139,6 +142,14 @@ fn describe(survey: Survey, before: read Survey?, earlier: [PatchEntry], reach: 
     ancestry.match_patches([], survey.patches)
   }
 
+  found = if before is some(last) and reach is some(limit) {
+    sources.find(last.patches, survey.patches, family.parents, limit)
+  } else {
+    List<Source?>.filled(survey.patches.size, none)
+  }
+
+  patches =
+    List.filled_by(survey.patches.size, at => entry(survey, at, before, earlier, family, found[at]))
   Year {
     year: survey.year,
     year_before: before?.year,
@@ -149,8 +160,8 @@ fn describe(survey: Survey, before: read Survey?, earlier: [PatchEntry], reach: 
       none
     },
     at_risk: reach.map(limit => spread.at_risk(survey, limit)),
-    patches: List.filled_by(survey.patches.size, at => entry(survey, at, before, earlier, family)),
-    ended: if before is some(last) { ended(last, survey, family) } else { [] },
+    ended: if before is some(last) { ended(last, survey, family, patches) } else { [] },
+    patches,
   }
 }
 
@@ -160,6 +171,7 @@ fn entry(
   before: read Survey?,
   earlier: [PatchEntry],
   family: Family,
+  source: Source?,
 ) -> PatchEntry {
   proved require index < survey.patches.size and index < family.parents.size
   proved require are_entries_for(earlier, patches_of(before))
@@ -185,12 +197,21 @@ fn entry(
     damage,
     islands: enclosed.count,
     island_cells: enclosed.area,
-    origin: ancestry.origin(parents.size, has_sibling, newness(damage)),
+    origin: if source is none {
+      ancestry.origin(parents.size, has_sibling, newness(damage))
+    } else {
+      :near
+    },
     parents: parents.map(parent => Link {
       number: earlier[parent.index].number,
       shared: parent.shared,
     }),
-    oldest: ancestors.min_by(name => (name.year, name.number)) else itself,
+    source,
+    oldest: if source is some(near) {
+      earlier[near.index].oldest
+    } else {
+      ancestors.min_by(name => (name.year, name.number)) else itself
+    },
   }
 }
 
@@ -204,13 +225,18 @@ fn newness(damage: Damage) -> Newness {
   }
 }
 
-fn ended(before: Survey, now: Survey, family: Family) -> List<Ended> {
+fn ended(before: Survey, now: Survey, family: Family, entries: [PatchEntry]) -> List<Ended> {
+  var moves = Map<Size, List<u32>>()
+  for each in entries {
+    if each.source is some(source) { moves.get_or_insert(source.index, []).push(each.number) }
+  }
+
   var found = List<Ended>()
   for index, patch in before.patches {
     area = patch.cells.area()
     if area == 0 or family.child_counts[index] > 0 { continue }
     healthy = patch.cells.intersection(now.healthy).area()
-    found.push(Ended { number: patch.number, area, healthy })
+    found.push(Ended { number: patch.number, area, healthy, moved_to: moves.get(index) else [] })
   }
 
   found

@@ -2,16 +2,19 @@ import ./format
 import ./helpers { block, outline, patch, rectangle, survey_file }
 
 // Each row is a year, from 2021. A digit is a cell of that patch, and a space wasn't surveyed.
-fn history_of(rows: [Str]) -> List<Year> {
-  follow(List.filled_by(rows.size, at => {
-    row = rows[at].bytes
-    var records: List<List<u8>> = [block(1, squares(row, mark => mark != ' '))]
-    for digit in "123456789".bytes.filter(digit => row.has(digit)) {
-      records.push(patch(digit - '0', squares(row, mark => mark == digit)))
-    }
+fn history_of(rows: [Str], reach: Reach? = none) -> List<Year> {
+  follow(
+    List.filled_by(rows.size, at => {
+      row = rows[at].bytes
+      var records: List<List<u8>> = [block(1, squares(row, mark => mark != ' '))]
+      for digit in "123456789".bytes.filter(digit => row.has(digit)) {
+        records.push(patch(digit - '0', squares(row, mark => mark == digit)))
+      }
 
-    Survey(format.parse(survey_file(u16(2021 + at), records)))
-  }))
+      Survey(format.parse(survey_file(u16(2021 + at), records)))
+    }),
+    reach,
+  )
 }
 
 fn squares(row: [u8], is_wanted: fn(u8) -> Bool) -> List<List<u8>> {
@@ -83,4 +86,16 @@ test "ground that wasn't surveyed is no part of an island" {
   expect ring_islands([block(1, [rectangle(0, 0, 5, 5), rectangle(1, 1, 3, 3)])]) == (0, 0)
   expect ring_islands([block(1, [rectangle(0, 0, 5, 2)])]) == (1, 3)
   expect ring_islands([]) == (0, 0)
+}
+
+test "a source makes nothing a split or a merge, and one with a child hasn't moved on" {
+  year = history_of(["11...3", "1.2.33"], 2)[1]
+  expect year.patches.map(each => each.origin) == [:continued, :near, :spread]
+  expect year.patches.map(each => each.source?.number) == [none, 1, none]
+  expect year.ended == []
+}
+
+test "a moving front keeps its earliest ancestor" {
+  years = history_of(["7......", "..3....", "....5..", "....11."], 2)
+  expect years.all(year => year.patches[0].oldest == PatchName { year: 2021, number: 7 })
 }

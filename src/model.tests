@@ -3,10 +3,11 @@
 import random
 import ./ancestry { Origin }
 import ./crosscheck
-import ./distance { Reach }
+import ./distance { Direction, Reach }
 import ./format
 import ./history { Ended, Link, PatchEntry, PatchName, Year }
 import ./maps
+import ./sources { Source }
 import ./spread { Damage }
 import ./surveys { Survey }
 
@@ -59,11 +60,54 @@ fn damage(cells: [Int], before: PlainSurvey, now: PlainSurvey) -> Damage {
   Damage { area: cells.size, new, lasting, undated: cells.size - new - lasting }
 }
 
+// A cell's column and row.
+fn place(at: Int) -> [Int; 2] { [at % side, at / side] }
+
+fn PlainPatch.middle(self, axis: Int) -> F64 {
+  along = @cells.map(at => place(at)[axis]).sorted()
+  F64(along[0] + along[along.size - 1]) / 2.0
+}
+
+// Each way gets its letter, unless the move across it is more than twice as long.
+fn direction(from: PlainPatch, to: PlainPatch) -> Direction? {
+  (east, south) = (to.middle(0) - from.middle(0), to.middle(1) - from.middle(1))
+  var letters = ""
+  if south != 0.0 and east.abs() <= 2.0 * south.abs() {
+    letters.add(if south < 0.0 { "N" } else { "S" })
+  }
+
+  if east != 0.0 and south.abs() <= 2.0 * east.abs() {
+    letters.add(if east < 0.0 { "W" } else { "E" })
+  }
+
+  Direction.all.first_where(each => each.label == letters)
+}
+
+fn source_of(before: PlainSurvey, patch: PlainPatch, reach: Reach?) -> Source? {
+  limit = try reach
+  if patch.cells.any(at => before.is_damaged(at)) { return none }
+  var candidates = List<Source>()
+  for index, other in before.patches {
+    distances = other.cells.flat_map(from => patch.cells.map(to => squared_distance(from, to)))
+    if distances.min() is some(least) and least <= limit * limit {
+      candidates.push(Source {
+        index,
+        number: other.number,
+        squared_distance: least,
+        direction: direction(other, patch),
+      })
+    }
+  }
+
+  candidates.min_by(each => (each.squared_distance, each.number))
+}
+
 fn origin(
   before: PlainSurvey,
   now: PlainSurvey,
   patch: PlainPatch,
   parents: [PlainPatch],
+  reach: Reach?,
 ) -> Origin {
   found = damage(patch.cells, before, now)
   is_split = parents.any(parent => {
@@ -79,6 +123,7 @@ fn origin(
     return if found.new > 0 { :spread } else { :continued }
   }
 
+  if source_of(before, patch, reach) is not none { return :near }
   if found.area > 0 and found.new == found.area { :outbreak } else { :first_seen }
 }
 
@@ -87,12 +132,15 @@ fn entry(
   earlier: [PatchEntry],
   now: PlainSurvey,
   patch: PlainPatch,
+  reach: Reach?,
 ) -> PatchEntry {
+  source = source_of(before, patch, reach)
   parents = before.patches.filter(parent => parent.shared(patch) > 0)
   var oldest = PatchName { year: now.year, number: patch.number }
   for each in earlier {
     is_older = (each.oldest.year, each.oldest.number) < (oldest.year, oldest.number)
     if is_older and parents.any(parent => parent.number == each.number) { oldest = each.oldest }
+    if source?.number == each.number { oldest = each.oldest }
   }
 
   labels = island_labels(patch.cells)
@@ -102,13 +150,14 @@ fn entry(
     damage: damage(patch.cells, before, now),
     islands: Set.of(on_islands.map(at => labels[at])).size,
     island_cells: on_islands.size,
-    origin: origin(before, now, patch, parents),
+    origin: origin(before, now, patch, parents, reach),
     parents: parents.map(parent => Link { number: parent.number, shared: parent.shared(patch) }),
+    source,
     oldest,
   }
 }
 
-fn ended(before: PlainSurvey, now: PlainSurvey) -> List<Ended> {
+fn ended(before: PlainSurvey, now: PlainSurvey, entries: [PatchEntry]) -> List<Ended> {
   before.patches.filter_map(patch => {
     cells = patch.cells
     if cells.is_empty() or cells.any(at => now.is_damaged(at)) { return none }
@@ -116,6 +165,9 @@ fn ended(before: PlainSurvey, now: PlainSurvey) -> List<Ended> {
       number: patch.number,
       area: cells.size,
       healthy: cells.count(at => now.healthy.has(at)),
+      moved_to: entries
+        .filter(each => each.source?.number == patch.number)
+        .map(each => each.number),
     }
   })
 }
@@ -130,7 +182,7 @@ pub fn follow(series: [PlainSurvey], reach: Reach?) -> List<Year> {
   var years = List<Year>(), earlier = List<PatchEntry>()
   var before = PlainSurvey { year: 0, patches: [], healthy: [] }
   for now in series {
-    earlier = now.patches.map(patch => entry(before, earlier, now, patch))
+    earlier = now.patches.map(patch => entry(before, earlier, now, patch, reach))
     years.push(Year {
       year: now.year,
       year_before: if years.is_empty() { none } else { before.year },
@@ -138,7 +190,7 @@ pub fn follow(series: [PlainSurvey], reach: Reach?) -> List<Year> {
       new_within_reach: new_within_reach(before, now, reach),
       at_risk: reach.map(limit => now.healthy.count(at => now.reaches(at, limit))),
       patches: earlier,
-      ended: ended(before, now),
+      ended: ended(before, now, earlier),
     })
 
     before = now

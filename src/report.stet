@@ -4,9 +4,11 @@ part proofs/notices
 
 import unicode
 import ./ancestry
+import ./distance
 import ./format { Kind, Record, SurveyFile }
-import ./history { PatchEntry, Year }
+import ./history { Ended, PatchEntry, Year }
 import ./regions { BadOutline, Region }
+import ./sources { Source }
 import ./surveys { Survey }
 
 // The words that tell a reader of an open outline. `index` is its place in its record.
@@ -107,7 +109,7 @@ pub fn section(year: Year, faults: [Text], disagreements: [Text]) -> Text {
   text.add(patch_table(year.patches))
   if year.year_before is some(before) {
     for ended in year.ended {
-      text.add("{before} #{ended.number} has no descendant. ")
+      text.add("{before} #{ended.number} {fate(ended)}. ")
       text.add("Cells found healthy: {ended.healthy} of {ended.area}\n")
     }
   }
@@ -139,6 +141,11 @@ fn heading(year: Year) -> Text {
   "Survey {year.year}, compared with {before} (none from {year.year - 1}, so nothing is called new)"
 }
 
+fn fate(ended: Ended) -> Text {
+  if ended.moved_to.is_empty() { return "has no descendant" }
+  "moved on to {ended.moved_to.map(number => "#{number}").join(", ")}"
+}
+
 // A patch that has no cells gets no row, since it's listed as a problem.
 fn patch_table(patches: [PatchEntry]) -> Text {
   rows = patches.filter_map(patch => if patch.damage.area > 0 { row(patch) } else { none })
@@ -153,6 +160,7 @@ fn patch_table(patches: [PatchEntry]) -> Text {
 fn row(patch: PatchEntry) -> List<Text> {
   damage = patch.damage
   parents = patch.parents.map(parent => " #{parent.number} ({parent.shared} shared)")
+  relatives = if patch.source is some(source) { describe_source(source) } else { parents.join(",") }
   [
     "#{patch.number}",
     "{damage.area}",
@@ -161,8 +169,14 @@ fn row(patch: PatchEntry) -> List<Text> {
     "{damage.undated}",
     if patch.islands == 0 { "0" } else { "{patch.islands} ({cell_count(patch.island_cells)})" },
     "{patch.oldest.year} #{patch.oldest.number}",
-    "{patch.origin.label}{parents.join(",")}",
+    "{patch.origin.label}{relatives}",
   ]
+}
+
+fn describe_source(source: Source) -> Text {
+  length = cell_count(distance.rounded_up(source.squared_distance))
+  way = if source.direction is some(direction) { " {direction.label}" } else { "" }
+  " #{source.number} ({length}{way})"
 }
 
 fn cell_count(count: Int) -> Text {

@@ -225,8 +225,9 @@ test "the sketches have every kind of problem and origin, and islands by the far
   var origins = Set<Origin>(), far_islands = 0
   for sketches in series {
     is_far = sketches[0].corner == Point { x: last_point - side, y: last_point - side }
-    for entry in model.follow(sketches.map(each => each.plain()), none)
-        .flat_map(year => year.patches) {
+    plain = sketches.map(each => each.plain())
+    years = model.follow(plain, none) + model.follow(plain, 1)
+    for entry in years.flat_map(year => year.patches) {
       _ = origins.add(entry.origin)
       if is_far { far_islands += entry.islands }
     }

@@ -1,16 +1,39 @@
-// Finds the patch of the survey before that's nearest to one of this survey's.
+// Finds where a patch with no parent may have come from: the nearest patch of the survey before.
 
+import ./ancestry { Parent }
 import ./cells { Cell, Cells, Coordinate, cell_at, last_point }
-import ./distance { Reach, Span }
+import ./distance { Direction, Reach, Span }
 import ./regions { Region }
 
-// `index` is the patch's place in its survey.
-pub data Nearest { index: Size, number: u32, squared_distance: Size }
+// `index` is the source's place in the survey before, and `direction` leads from it to the patch.
+pub data Source { index: Size, number: u32, squared_distance: Size, direction: Direction? }
+
+// Returns the source of each patch `now`, whose parents are in `parents`.
+pub fn find(
+  before: [Region],
+  now: [Region],
+  parents: [List<Parent>],
+  reach: Reach,
+) -> List<Source?> {
+  finder = Finder(before)
+
+  // A large patch may be the source of thousands, so it's only measured once.
+  middles = before.map(patch => distance.middle_of(patch.cells))
+  List.filled_by(now.size, at => {
+    if not parents[at].is_empty() { return none }
+    Nearest { index, number, squared_distance } = try finder.nearest(now[at].cells, reach)
+    from = middles[index] else panic("a source has cells")
+    to = distance.middle_of(now[at].cells) else panic("a patch that has a source has cells")
+    Source { index, number, squared_distance, direction: distance.direction(from, to) }
+  })
+}
+
+data Nearest { index: Size, number: u32, squared_distance: Size }
 
 data PatchSpan { span: Span, index: Size, number: u32 }
 
 // A survey's patches, arranged so that a search only looks at the ground around its own patch.
-pub type Finder {
+type Finder {
   spans: List<PatchSpan>,  // in the order of their first cells
 
   // The last cell of any span so far. Patches may overlap, so the spans' own aren't in order.
@@ -20,7 +43,7 @@ pub type Finder {
 fn PatchSpan.first(self) -> Cell { cell_at(@span.west, @span.y) }
 fn PatchSpan.last(self) -> Cell { cell_at(@span.east, @span.y) }
 
-pub fn Finder.new(patches: [Region]) -> Finder {
+fn Finder.new(patches: [Region]) -> Finder {
   var spans = List<PatchSpan>()
   for index, patch in patches {
     for span in distance.spans_of(patch.cells) {
@@ -39,7 +62,7 @@ pub fn Finder.new(patches: [Region]) -> Finder {
 }
 
 // The nearest patch within reach of `area`. A tie goes to the lower number.
-pub fn Finder.nearest(self, area: Cells, reach: Reach) -> Nearest? {
+fn Finder.nearest(self, area: Cells, reach: Reach) -> Nearest? {
   var search = Search { limit: reach * reach, best: none }
   for span in distance.spans_of(area) { @search_around(span, edit search) }
   search.best
