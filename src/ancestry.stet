@@ -228,6 +228,7 @@ pub fn match_patches(before: [Region], now: [Region]) -> Family {
 
 pub table Origin   | label: Str {
   outbreak         | "new outbreak"
+  source_unknown   | "source unknown"
   first_seen       | "first seen"
   near             | "near"
   continued        | "continues"

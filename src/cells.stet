@@ -215,3 +215,11 @@ pub fn Cells.without(self, other: Cells) -> Cells {
 
   @intersection(other.complement())
 }
+
+// This searches `self`, so it's quick even if that holds a whole survey.
+pub fn Cells.has_all(self, other: Cells) -> Bool { other.runs.all(run => @has_run(run)) }
+
+fn Cells.has_run(self, run: Run) -> Bool {
+  at = @runs.partition_point(each => each.end <= run.start)
+  at < @runs.size and @runs[at].start <= run.start and run.end <= @runs[at].end
+}

@@ -22,6 +22,7 @@ test "sets agree with plain lists of cells" (a: List<(Small, Small)>, b: List<(S
   expect set_of(a).area() == plain(a).size
   expect listed(set_of(a).intersection(set_of(b))) == plain(a).filter(cell => plain(b).has(cell))
   expect listed(set_of(a).without(set_of(b))) == plain(a).filter(cell => not plain(b).has(cell))
+  expect set_of(a).has_all(set_of(b)) == plain(b).all(cell => plain(a).has(cell))
 }
 
 test "runs that touch are joined" { expect set_of([(3, 5), (1, 3)]) == set_of([(1, 5)]) }

@@ -33,7 +33,7 @@ spec fn PatchEntry.is_outbreak_only_if_new(self) -> Bool {
 // calls some of the patch new.
 spec fn PatchEntry.origin_fits(self) -> Bool {
   match @origin {
-    :outbreak | :first_seen | :near => @parents.is_empty()
+    :outbreak | :source_unknown | :first_seen | :near => @parents.is_empty()
     :continued => @parents.size == 1 and @damage.new == 0
     :spread => @parents.size == 1 and @damage.new > 0
     :split => @parents.size == 1
@@ -148,8 +148,10 @@ fn describe(survey: Survey, before: read Survey?, earlier: [PatchEntry], reach: 
     List<Source?>.filled(survey.patches.size, none)
   }
 
-  patches =
-    List.filled_by(survey.patches.size, at => entry(survey, at, before, earlier, family, found[at]))
+  patches = List.filled_by(
+    survey.patches.size,
+    at => entry(survey, at, before, earlier, family, found[at], reach),
+  )
   Year {
     year: survey.year,
     year_before: before?.year,
@@ -172,6 +174,7 @@ fn entry(
   earlier: [PatchEntry],
   family: Family,
   source: Source?,
+  reach: Reach?,
 ) -> PatchEntry {
   proved require index < survey.patches.size and index < family.parents.size
   proved require are_entries_for(earlier, patches_of(before))
@@ -190,6 +193,15 @@ fn entry(
   damage = spread.measure(patch.cells, survey.year, before)
   enclosed = islands.of(patch.cells, survey.healthy)
   has_sibling = parents.any(parent => family.child_counts[parent.index] > 1)
+  by_overlap = ancestry.origin(parents.size, has_sibling, newness(damage))
+  origin: Origin = if source is not none {
+    :near
+  } else if by_overlap == :outbreak and may_have_unseen_source(patch, before, reach) {
+    :source_unknown
+  } else {
+    by_overlap
+  }
+
   ancestors = parents.map(parent => earlier[parent.index].oldest)
   itself = PatchName { year: survey.year, number: patch.number }
   PatchEntry {
@@ -197,11 +209,7 @@ fn entry(
     damage,
     islands: enclosed.count,
     island_cells: enclosed.area,
-    origin: if source is none {
-      ancestry.origin(parents.size, has_sibling, newness(damage))
-    } else {
-      :near
-    },
+    origin,
     parents: parents.map(parent => Link {
       number: earlier[parent.index].number,
       shared: parent.shared,
@@ -213,6 +221,13 @@ fn entry(
       ancestors.min_by(name => (name.year, name.number)) else itself
     },
   }
+}
+
+// Whether any ground within reach of the patch wasn't known to be healthy in the survey before.
+fn may_have_unseen_source(patch: Region, before: read Survey?, reach: Reach?) -> Bool {
+  before is some(last)
+    and reach is some(limit)
+    and not last.healthy.has_all(distance.around(patch.cells, limit))
 }
 
 fn newness(damage: Damage) -> Newness {

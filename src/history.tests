@@ -99,3 +99,17 @@ test "a moving front keeps its earliest ancestor" {
   years = history_of(["7......", "..3....", "....5..", "....11."], 2)
   expect years.all(year => year.patches[0].oldest == PatchName { year: 2021, number: 7 })
 }
+
+// The origin of a new cell at (x, y), when all of the grid but the cell at `gap` was surveyed.
+fn origin_at(x: u16, y: u16, gap: (u16, u16), reach: Reach) -> Origin {
+  ground = block(1, [rectangle(0, 0, 65535, 65535), rectangle(gap.0, gap.1, 1, 1)])
+  files = [survey_file(2023, [ground]), survey_file(2024, [patch(1, [rectangle(x, y, 1, 1)])])]
+  follow(files.map(file => Survey(format.parse(file))), reach)[1].patches[0].origin
+}
+
+test "one cell that wasn't surveyed leaves the source unknown, if it's within reach" {
+  expect origin_at(0, 0, (120, 160), 200) == :source_unknown
+  expect origin_at(0, 0, (200, 1), 200) == :outbreak
+  expect origin_at(65534, 65534, (65531, 65530), 5) == :source_unknown
+  expect origin_at(65534, 65534, (0, 65534), 200) == :outbreak
+}

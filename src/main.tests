@@ -375,3 +375,68 @@ test "sources are found after a missing year, and may have no direction" with sc
     }
   })
 }
+
+test "an outbreak needs all within reach to have been surveyed, as far as the grid goes"
+    with scenarios {
+  with_tool(() => {
+    write_survey(2049, 10, [patch(1, [rectangle(9, 9, 1, 1)])])
+    write_survey(2050, 20, [
+      patch(1, [rectangle(0, 0, 1, 1)]),
+      patch(2, [rectangle(8, 2, 1, 1)]),
+      patch(3, [rectangle(7, 4, 1, 1)]),
+      patch(4, [rectangle(11, 9, 1, 1)]),
+      patch(5, [rectangle(15, 15, 1, 1)]),
+    ])
+    expect run_command("report --reach 2 2049.bpo 2050.bpo") == CommandResult {
+      stdout: """
+        Survey 2049, the first
+        Damaged: 1 cell (0 new, 0 lasting, 1 undated)
+        At risk: 5 cells
+        patch  area  new  lasting  undated  islands  since    ancestry
+           #1     1    0        0        1  0        2049 #1  first seen
+        The old reader and writer agree.
+
+        Survey 2050, compared with 2049
+        Damaged: 5 cells (3 new, 0 lasting, 2 undated)
+        New within reach: 0 of 3
+        At risk: 49 cells
+        patch  area  new  lasting  undated  islands  since    ancestry
+           #1     1    1        0        0  0        2050 #1  new outbreak
+           #2     1    1        0        0  0        2050 #2  source unknown
+           #3     1    1        0        0  0        2050 #3  new outbreak
+           #4     1    0        0        1  0        2049 #1  near #1 (2 cells E)
+           #5     1    0        0        1  0        2050 #5  first seen
+        2049 #1 moved on to #4. Cells found healthy: 1 of 1
+        The old reader and writer agree.
+
+        """,
+    }
+  })
+}
+
+test "ground in doubt within reach leaves the source unknown" with scenarios {
+  with_tool(() => {
+    write_survey(2049, 20, [patch(1, [outline(5, 5, "SSEENNW")])])
+    write_survey(2050, 20, [patch(1, [rectangle(9, 5, 1, 1)]), patch(2, [rectangle(10, 7, 1, 1)])])
+    expect run_command("report --reach 2 2049.bpo 2050.bpo") == CommandResult {
+      exit_code: 1,
+      stdout: """
+        Survey 2049, the first
+        Damaged: 0 cells (0 new, 0 lasting, 0 undated)
+        At risk: 0 cells
+        Problem: patch 1 is left out: outline 1, from (5, 5), doesn't close, but ends at (6, 5)
+        The old reader and writer agree.
+
+        Survey 2050, compared with 2049
+        Damaged: 2 cells (2 new, 0 lasting, 0 undated)
+        New within reach: 0 of 2
+        At risk: 20 cells
+        patch  area  new  lasting  undated  islands  since    ancestry
+           #1     1    1        0        0  0        2050 #1  source unknown
+           #2     1    1        0        0  0        2050 #2  new outbreak
+        The old reader and writer agree.
+
+        """,
+    }
+  })
+}

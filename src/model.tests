@@ -15,7 +15,13 @@ pub const side = 7
 
 pub data PlainPatch { number: u32, cells: List<Int> }
 
-pub data PlainSurvey { year: u16, patches: List<PlainPatch>, healthy: List<Int> }
+// `corner` is the grid's column and row for the square's first cell.
+pub data PlainSurvey {
+  year: u16,
+  patches: List<PlainPatch>,
+  healthy: List<Int>,
+  corner: (Int, Int) = (0, 0),
+}
 
 pub fn cells_where(is_wanted: fn(Int) -> Bool) -> List<Int> {
   List.filled_by(side * side, at => at).filter(at => is_wanted(at))
@@ -102,6 +108,22 @@ fn source_of(before: PlainSurvey, patch: PlainPatch, reach: Reach?) -> Source? {
   candidates.min_by(each => (each.squared_distance, each.number))
 }
 
+// Nothing outside the square was surveyed, and none of the grid lies beyond cell 65534. The grid's
+// closest cells outside the square are in the ring around it.
+fn was_healthy_around(before: PlainSurvey, patch: PlainPatch, reach: Reach) -> Bool {
+  for y in -1..=side {
+    for x in -1..=side {
+      if not (0 <= before.corner.0 + x <= 65534 and 0 <= before.corner.1 + y <= 65534) { continue }
+      if 0 <= x < side and 0 <= y < side and before.healthy.has(y * side + x) { continue }
+      if patch.cells.any(at => (at % side - x).pow(2) + (at / side - y).pow(2) <= reach * reach) {
+        return false
+      }
+    }
+  }
+
+  true
+}
+
 fn origin(
   before: PlainSurvey,
   now: PlainSurvey,
@@ -124,7 +146,12 @@ fn origin(
   }
 
   if source_of(before, patch, reach) is not none { return :near }
-  if found.area > 0 and found.new == found.area { :outbreak } else { :first_seen }
+  if found.area == 0 or found.new < found.area { return :first_seen }
+  if reach is some(limit) and not was_healthy_around(before, patch, limit) {
+    return :source_unknown
+  }
+
+  :outbreak
 }
 
 fn entry(

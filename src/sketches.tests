@@ -3,6 +3,7 @@
 // blocks and records in any order, and may lie against any edge of the grid.
 import random
 import ./ancestry { Origin }
+import ./distance { Reach }
 import ./helpers { block, outline, patch, survey_file }
 import ./history
 import ./model { PlainPatch, PlainSurvey, cells_where, side }
@@ -171,7 +172,12 @@ pub fn Sketch.plain(self) -> PlainSurvey {
     blocks.any(each => each.holds(@cell(at))) and not patches.any(each => each.may_hold(@cell(at)))
   })
 
-  PlainSurvey { year: @year, patches: patches.map(each => @plain_patch(each)), healthy }
+  PlainSurvey {
+    year: @year,
+    patches: patches.map(each => @plain_patch(each)),
+    healthy,
+    corner: (@corner.x, @corner.y),
+  }
 }
 
 // These are in no particular order.
@@ -235,4 +241,25 @@ test "the sketches have every kind of problem and origin, and islands by the far
 
   expect origins == Set.of(Origin.all)
   expect far_islands > 0
+}
+
+// What a forester would count, or use to tell a split or a merge.
+fn figures(entry: history.PatchEntry) -> history.PatchEntry {
+  origin = if entry.parents.is_empty() { Origin.first_seen } else { entry.origin }
+  history.PatchEntry {
+    ..entry,
+    origin,
+    source: none,
+    oldest: history.PatchName { year: 0, number: 0 },
+  }
+}
+
+test "a reach changes no area, island, parent or count" (seed: u32, reach: Reach) {
+  series = draw_series(seed).map(sketch => model.read_and_crosscheck(sketch.bytes()))
+  without = history.follow(series)
+  for at, year in history.follow(series, reach) {
+    expect year.total == without[at].total
+    expect year.patches.map(each => figures(each)) == without[at].patches.map(each => figures(each))
+    expect year.ended.map(each => history.Ended { ..each, moved_to: [] }) == without[at].ended
+  }
 }
