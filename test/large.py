@@ -21,13 +21,14 @@ def record(kind, number, *outlines):
     return kind + struct.pack(">II", number, len(outlines)) + b"".join(outlines)
 
 
-def report(first, second):
-    for year, records in (2023, first), (2024, second):
-        with open(str(year), "wb") as file:
-            file.write(b"BPO1" + struct.pack(">HI", year, len(records)) + b"".join(records))
-    command = [os.environ["PROGRAM"], "report", "2023", "2024"]
+def report(*series, options=()):
+    years = [str(2023 + at) for at in range(len(series))]
+    for year, records in zip(years, series):
+        with open(year, "wb") as file:
+            file.write(b"BPO1" + struct.pack(">HI", int(year), len(records)) + b"".join(records))
+    command = [os.environ["PROGRAM"], "report", *options, *years]
     text = subprocess.check_output(command, text=True, timeout=120)
-    assert text.count("The old reader and writer agree.") == 2
+    assert text.count("The old reader and writer agree.") == len(series)
     return text
 
 
@@ -64,3 +65,31 @@ assert "Damaged: 400 cells" in text, text
 spots = [[rectangle((y * 7919 + x) % LAST, y * 2, 1, 1) for y in range(30000)] for x in range(3)]
 text = report([], [record(b"P", number, *cells) for number, cells in enumerate(spots)])
 assert "Damaged: 90000 cells" in text, text
+
+
+def lattice(east, south):
+    """100,000 squares of 3 by 3 cells, one every 60 cells, on surveyed ground."""
+    places = [(30 + east + x * 60, 30 + south + y * 60) for y in range(250) for x in range(400)]
+    patches = [record(b"P", number, rectangle(x, y, 3, 3)) for number, (x, y) in enumerate(places)]
+    return [record(b"S", 1, rectangle(0, 0, 24100, 15100))] + patches
+
+
+# The squares move 15 cells east, and then jump out of reach.
+text = report(lattice(0, 0), lattice(15, 0), lattice(45, 30), options=["--reach", "20"])
+gaps = [max(-at, 0, at - 2) for at in range(-20, 23)]
+around_one = sum(0 < x * x + y * y <= 20 * 20 for x in gaps for y in gaps)
+assert text.count(f"At risk: {around_one * 100000} cells") == 3
+assert "New within reach: 900000 of 900000" in text and "New within reach: 0 of 900000" in text
+assert text.count("(13 cells E)") == text.count("moved on to") == 100000
+assert text.count("new outbreak") == 100000
+assert "2023 #99999 moved on to #99999. Cells found healthy: 9 of 9" in text
+
+# At the greatest reach, a strip as long as the grid is the source of 30,000 patches.
+ground = record(b"S", 1, rectangle(0, 0, 500, LAST))
+text = report(
+    [ground, record(b"P", 1, rectangle(0, 0, 10, LAST))],
+    [ground] + [record(b"P", y, rectangle(209, y * 2, 1, 1)) for y in range(30000)],
+    options=["--reach", "200"],
+)
+assert f"At risk: {200 * LAST} cells" in text and "New within reach: 30000 of 30000" in text
+assert text.count("near #1 (200 cells ") == 30000
