@@ -217,9 +217,19 @@ pub fn Cells.without(self, other: Cells) -> Cells {
 }
 
 // This searches `self`, so it's quick even if that holds a whole survey.
-pub fn Cells.has_all(self, other: Cells) -> Bool { other.runs.all(run => @has_run(run)) }
+pub fn Cells.has_all(self, other: Cells) -> Bool {
+  claim result == every cell: Int {
+    if other.has(cell) { @has(cell) }
+  }
+
+  other.runs.all(run => @has_run(run))
+}
 
 fn Cells.has_run(self, run: Run) -> Bool {
+  claim result == every cell in run.start..run.end { @has(cell) }
+
   at = @runs.partition_point(each => each.end <= run.start)
+  prove @has(run.start) == (at < @runs.size and @runs[at].start <= run.start)
+  prove if at < @runs.size { not @has(@runs[at].end) }
   at < @runs.size and @runs[at].start <= run.start and run.end <= @runs[at].end
 }

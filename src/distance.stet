@@ -1,16 +1,69 @@
 // Straight-line distances between cells' centres. They're compared as squares, which are exact.
 
-import ./cells { Cells, Coordinate, Run, cell_at, last_point, row_length, row_of }
+part proofs/circles
+
+import ./cells { Cells, Coordinate, Run, cell_at, covers, last_point, row_length, row_of }
 
 pub type Reach = Int where 1 <= it <= 200
+
+pub spec fn square(length: Int) -> Int {
+  opaque
+
+  claim result >= 0
+
+  length * length
+}
+
+// Whether one of the area's cells is at most the root of `squared` from cell (x, y).
+pub spec fn is_within(area: Cells, x: Int, y: Int, squared: Int) -> Bool {
+  any u: Coordinate, v: Coordinate {
+    area.has(cell_at(u, v)) and square(x - u) + square(y - v) <= squared
+  }
+}
+
+// The same, for two areas' closest cells.
+pub spec fn are_within(first: Cells, second: Cells, squared: Int) -> Bool {
+  any x: Coordinate, y: Coordinate {
+    first.has(cell_at(x, y)) and is_within(second, x, y, squared)
+  }
+}
+
+// Whether cell (x, y) is on the grid, and within reach of the area.
+pub spec fn reaches(area: Cells, x: Int, y: Int, reach: Int) -> Bool {
+  x < last_point and y < last_point and is_within(area, x, y, reach * reach)
+}
 
 // The cells of row `y` from `west` to `east`, including both.
 pub data Span { y: Coordinate, west: Coordinate, east: Coordinate } where west <= east
 
+pub spec fn Span.has(self, x: Int, y: Int) -> Bool { y == @y and @west <= x <= @east }
+
+// The squared distance from cell (x, y) to the span's closest cell.
+pub spec fn Span.squared_to(self, x: Int, y: Int) -> Int {
+  square(max(max(@west - x, x - @east), 0)) + square(y - @y)
+}
+
+pub spec fn are_spans_of(spans: [Span], area: Cells) -> Bool {
+  every x: Coordinate, y: Coordinate {
+    area.has(cell_at(x, y)) == any span in spans { span.has(x, y) }
+  }
+}
+
 pub fn spans_of(area: Cells) -> List<Span> {
+  claim are_spans_of(result, area)
+
   var spans = List<Span>()
-  for run in area.runs {
+  for at, run in area.runs {
+    invariant every x: Coordinate, y: Coordinate {
+      covers(area.runs[..at], cell_at(x, y)) == any span in spans { span.has(x, y) }
+    }
+
     for y in row_of(run.start)..row_of(run.end - 1) + 1 {
+      invariant every u: Coordinate, v: Coordinate {
+        (covers(area.runs[..at], cell_at(u, v)) or (v < y and run.start <= cell_at(u, v) < run.end))
+          == any span in spans { span.has(u, v) }
+      }
+
       first = y * row_length
       spans.push(Span {
         y,
@@ -25,9 +78,31 @@ pub fn spans_of(area: Cells) -> List<Span> {
 
 // The cells of the grid that are within reach of the span, as a run for each row.
 fn Span.surroundings(self, reach: Reach) -> List<Run> {
+  claim every x: Coordinate, y: Coordinate {
+    covers(result, cell_at(x, y))
+      == (x < last_point and y < last_point and @squared_to(x, y) <= reach * reach)
+  }
+
+  prove every rows: Int {
+    if square(rows) <= reach * reach { -reach <= rows <= reach }
+  } by {
+    below_root(rows, reach, reach * reach)
+  }
+
   var runs = List<Run>()
   for y in max(@y - reach, 0)..min(@y + reach + 1, last_point) {
+    invariant every u: Coordinate, v: Coordinate {
+      covers(runs, cell_at(u, v))
+        == (u < last_point and v < y and @squared_to(u, v) <= reach * reach)
+    }
+
     across = (reach * reach - (y - @y) * (y - @y)).isqrt()
+    prove every x: Coordinate {
+      (@squared_to(x, y) <= reach * reach) == (@west - across <= x <= @east + across)
+    } by {
+      below_root(max(max(@west - x, x - @east), 0), across, reach * reach - square(y - @y))
+    }
+
     west = max(@west - across, 0)
     end = min(@east + across + 1, last_point)
     if west < end {
@@ -43,22 +118,61 @@ const batch_size = 1024
 
 // The cells of the grid that are within reach of `area`, including its own.
 pub fn around(area: Cells, reach: Reach) -> Cells {
-  var runs = List<Run>()
-  for batch in spans_of(area).chunks(batch_size) {
-    runs.extend(cells.covered_by(batch.flat_map(span => span.surroundings(reach))).runs)
+  claim every x: Coordinate, y: Coordinate {
+    result.has(cell_at(x, y)) == reaches(area, x, y, reach)
+  }
+
+  spans = spans_of(area)
+  var runs = List<Run>(), done = 0
+  while done < spans.size {
+    invariant 0 <= done <= spans.size
+    invariant every x: Coordinate, y: Coordinate {
+      covers(runs, cell_at(x, y)) == any_reaches(spans[..done], x, y, reach)
+    }
+
+    end = min(done + batch_size, spans.size)
+    runs.extend(around_spans(spans[done..end], reach).runs)
+    done = end
+  }
+
+  prove every x: Coordinate, y: Coordinate {
+    any_reaches(spans, x, y, reach) == reaches(area, x, y, reach)
+  } by {
+    spans_are_as_near(spans, area, x, y, reach * reach)
   }
 
   cells.covered_by(runs)
 }
 
+spec fn any_reaches(spans: [Span], x: Int, y: Int, reach: Int) -> Bool {
+  x < last_point and y < last_point and any span in spans { span.squared_to(x, y) <= reach * reach }
+}
+
+fn around_spans(spans: [Span], reach: Reach) -> Cells {
+  claim every x: Coordinate, y: Coordinate {
+    result.has(cell_at(x, y)) == any_reaches(spans, x, y, reach)
+  }
+
+  cells.covered_by(spans.flat_map(span => span.surroundings(reach)))
+}
+
+pub spec fn Span.squared_gap(self, other: Span) -> Int {
+  square(max(max(other.west - @east, @west - other.east), 0)) + square(other.y - @y)
+}
+
 // Between the two spans' closest cells.
 pub fn Span.squared_distance(self, other: Span) -> Int {
+  claim result == @squared_gap(other)
+
   across = max(max(other.west - @east, @west - other.east), 0)
   across * across + (other.y - @y) * (other.y - @y)
 }
 
 // The distance in whole cells, rounded up.
 pub fn rounded_up(squared: Size) -> Int {
+  claim result >= 0 and squared <= result * result
+  claim result == 0 or (result - 1) * (result - 1) < squared
+
   root = squared.isqrt()
   if root * root == squared { root } else { root + 1 }
 }

@@ -1,6 +1,7 @@
 // Follows patches through a series of surveys.
 
 import ./ancestry { Family, Newness, Origin }
+import ./cells { Coordinate, cell_at }
 import ./distance { Reach }
 import ./islands
 import ./regions { Region }
@@ -89,6 +90,59 @@ pub spec fn Year.has_parents(self, survey: Survey, before: [Region]) -> Bool {
     and every at, patch in survey.patches { @patches[at].has_parents(patch, before) }
 }
 
+// With a reach, a patch with no parent has the nearest source, if there is one. No other patch has.
+spec fn PatchEntry.has_source(self, patch: Region, before: [Region], reach: Reach?) -> Bool {
+  (@origin == :near) == (@source is not none)
+    and if reach is some(limit) and @parents.is_empty() {
+      sources.is_source(@source, before, patch.cells, limit)
+    } else {
+      @source is none
+    }
+}
+
+spec fn was_healthy_around(patch: Region, before: read Survey?, reach: Int) -> Bool {
+  opaque
+
+  before is some(last) and every x: Coordinate, y: Coordinate {
+    if distance.reaches(patch.cells, x, y, reach) { last.healthy.has(cell_at(x, y)) }
+  }
+}
+
+// A patch that could have come from damage nearby, seen or unseen, isn't called an outbreak. One
+// that couldn't have isn't called "source unknown".
+spec fn PatchEntry.fits_surroundings(
+  self,
+  patch: Region,
+  before: read Survey?,
+  reach: Reach?,
+) -> Bool {
+  is_all_new = @damage.area > 0 and @damage.new == @damage.area
+  is_unexplained = is_all_new and @parents.is_empty() and @source is none
+  is_clear = if reach is some(limit) { was_healthy_around(patch, before, limit) } else { true }
+  (@origin == :outbreak) == (is_unexplained and is_clear)
+    and (@origin == :source_unknown) == (is_unexplained and not is_clear)
+}
+
+spec fn Year.counts_within_reach(
+  self,
+  survey: Survey,
+  before: read Survey?,
+  reach: Reach?,
+) -> Bool {
+  limit = reach else return @at_risk is none and @new_within_reach is none
+  spread.is_at_risk(@at_risk, survey, limit)
+    and spread.is_new_within_reach(@new_within_reach, survey, before, limit)
+}
+
+spec fn Year.follows_fronts(self, survey: Survey, before: read Survey?, reach: Reach?) -> Bool {
+  @counts_within_reach(survey, before, reach)
+    and @patches.size == survey.patches.size
+    and every at, patch in survey.patches {
+      @patches[at].has_source(patch, patches_of(before), reach)
+        and @patches[at].fits_surroundings(patch, before, reach)
+    }
+}
+
 spec fn are_entries_for(entries: [PatchEntry], patches: [Region]) -> Bool {
   entries.size == patches.size and every at, patch in patches { entries[at].number == patch.number }
 }
@@ -108,6 +162,10 @@ pub fn follow(series: [Survey], reach: Reach? = none) -> List<Year> {
   // Its patches' parents come from that survey too.
   claim if series.size > 0 { result[0].has_parents(series[0], []) }
   claim every at in 1..series.size { result[at].has_parents(series[at], series[at - 1].patches) }
+
+  // So do their sources. With a reach, it also decides which are outbreaks.
+  claim if series.size > 0 { result[0].follows_fronts(series[0], none, reach) }
+  claim every at in 1..series.size { result[at].follows_fronts(series[at], series[at - 1], reach) }
 
   claim every year in result {
     every patch in year.patches { patch.is_outbreak_only_if_new() and patch.origin_fits() }
@@ -134,6 +192,7 @@ fn describe(survey: Survey, before: read Survey?, earlier: [PatchEntry], reach: 
   proved require are_entries_for(earlier, patches_of(before))
   claim result.measures(survey, before)
   claim result.has_parents(survey, patches_of(before))
+  claim result.follows_fronts(survey, before, reach)
   claim every patch in result.patches { patch.is_outbreak_only_if_new() and patch.origin_fits() }
 
   family = if before is some(last) {
@@ -183,7 +242,15 @@ fn entry(
     patches_of(before),
     survey.patches[index],
   )
+  proved require if reach is some(limit) and family.parents[index].is_empty() {
+    sources.is_source(source, patches_of(before), survey.patches[index].cells, limit)
+  } else {
+    source is none
+  }
+
   claim result.has_parents(survey.patches[index], patches_of(before))
+  claim result.has_source(survey.patches[index], patches_of(before), reach)
+  claim result.fits_surroundings(survey.patches[index], before, reach)
   claim result.number == survey.patches[index].number
   claim result.damage.measures(survey.patches[index].cells, survey.year, before)
   claim result.is_outbreak_only_if_new() and result.origin_fits()
@@ -225,9 +292,21 @@ fn entry(
 
 // Whether any ground within reach of the patch wasn't known to be healthy in the survey before.
 fn may_have_unseen_source(patch: Region, before: read Survey?, reach: Reach?) -> Bool {
-  before is some(last)
-    and reach is some(limit)
-    and not last.healthy.has_all(distance.around(patch.cells, limit))
+  claim result
+    == (before is not none
+      and reach is some(limit)
+      and not was_healthy_around(patch, before, limit))
+
+  last = before else return false
+  limit = reach else return false
+  nearby = distance.around(patch.cells, limit)
+  prove every cell: Int {
+    if nearby.has(cell) {
+      nearby.has(cell_at(cells.column_of(cell), cells.row_of(cell)))
+    }
+  }
+
+  not last.healthy.has_all(nearby)
 }
 
 fn newness(damage: Damage) -> Newness {

@@ -1,12 +1,37 @@
 // Finds where a patch with no parent may have come from: the nearest patch of the survey before.
 
+part proofs/nearest
+
 import ./ancestry { Parent }
 import ./cells { Cell, Cells, Coordinate, cell_at, last_point }
-import ./distance { Direction, Reach, Span }
+import ./distance { Direction, Reach, Span, are_within, square }
 import ./regions { Region }
 
 // `index` is the source's place in the survey before, and `direction` leads from it to the patch.
 pub data Source { index: Size, number: u32, squared_distance: Size, direction: Direction? }
+
+// No patch is nearer to `area` than this one, or as near with a lower number.
+spec fn is_nearest(index: Int, squared: Int, before: [Region], area: Cells) -> Bool {
+  0 <= index < before.size
+    and are_within(area, before[index].cells, squared)
+    and every other in before {
+      not are_within(area, other.cells, squared - 1)
+        and (other.number >= before[index].number or not are_within(area, other.cells, squared))
+    }
+}
+
+// `source` is the nearest patch within reach of `area`, and is only none if there isn't one.
+pub spec fn is_source(source: Source?, before: [Region], area: Cells, reach: Int) -> Bool {
+  opaque
+
+  if source is some(found) {
+    is_nearest(found.index, found.squared_distance, before, area)
+      and found.number == before[found.index].number
+      and found.squared_distance <= reach * reach
+  } else {
+    every patch in before { not are_within(area, patch.cells, reach * reach) }
+  }
+}
 
 // Returns the source of each patch `now`, whose parents are in `parents`.
 pub fn find(
@@ -15,6 +40,16 @@ pub fn find(
   parents: [List<Parent>],
   reach: Reach,
 ) -> List<Source?> {
+  proved require parents.size == now.size
+  claim result.size == now.size
+  claim every at, patch in now {
+    if parents[at].is_empty() {
+      is_source(result[at], before, patch.cells, reach)
+    } else {
+      result[at] is none
+    }
+  }
+
   finder = Finder(before)
 
   // A large patch may be the source of thousands, so it's only measured once.
@@ -39,21 +74,42 @@ type Finder {
   // The last cell of any span so far. Patches may overlap, so the spans' own aren't in order.
   furthest: List<Cell>,
 }
+  claim @furthest.size == @spans.size
+  claim every j in 0..@spans.size {
+    every i in 0..=j {
+      @spans[i].first() <= @spans[j].first() and @spans[i].last() <= @furthest[j]
+    }
+  }
 
 fn PatchSpan.first(self) -> Cell { cell_at(@span.west, @span.y) }
 fn PatchSpan.last(self) -> Cell { cell_at(@span.east, @span.y) }
 
 fn Finder.new(patches: [Region]) -> Finder {
+  claim lays_out(result.spans, patches)
+
   var spans = List<PatchSpan>()
   for index, patch in patches {
-    for span in distance.spans_of(patch.cells) {
+    invariant lays_out(spans, patches[..index])
+
+    spec earlier = spans
+    own = distance.spans_of(patch.cells)
+    for at, span in own {
+      invariant spans
+        == earlier + own[..at].map(each => PatchSpan { span: each, index, number: patch.number })
+
       spans.push(PatchSpan { span, index, number: patch.number })
     }
   }
 
   spans.sort_by_int(each => each.first())
   var furthest = List<Cell>(), reached: Cell = 0
-  for each in spans {
+  for at, each in spans {
+    invariant furthest.size == at
+    invariant every i in 0..at { spans[i].last() <= reached }
+    invariant every j in 0..at {
+      every i in 0..=j { spans[i].last() <= furthest[j] }
+    }
+
     reached = max(reached, each.last())
     furthest.push(reached)
   }
@@ -63,13 +119,35 @@ fn Finder.new(patches: [Region]) -> Finder {
 
 // The nearest patch within reach of `area`. A tie goes to the lower number.
 fn Finder.nearest(self, area: Cells, reach: Reach) -> Nearest? {
+  claim every patches: List<Region> {
+    if lays_out(@spans, patches) { is_answer(result, patches, area, reach) }
+  }
+
   var search = Search { limit: reach * reach, best: none }
-  for span in distance.spans_of(area) { @search_around(span, edit search) }
+  own = distance.spans_of(area)
+  for at, span in own {
+    invariant search.best is not none or search.limit == reach * reach
+    invariant search.limit <= reach * reach
+    invariant search.best is none or any done in own[..at] { search.came_from(done, @spans) }
+    invariant every done in own[..at] {
+      every each in @spans { search.rules_out(done, each) }
+    }
+
+    @search_around(span, edit search)
+  }
+
+  prove every patches: List<Region> {
+    if lays_out(@spans, patches) { is_answer(search.best, patches, area, reach) }
+  } by {
+    search_is_complete(search, own, area, @spans, patches, reach)
+  }
+
   search.best
 }
 
 // `limit` is the greatest squared distance that's still worth a look.
 type Search { limit: Size, best: Nearest? }
+  claim if @best is some(best) { best.squared_distance == @limit }
 
 fn Search.consider(edit self, candidate: Nearest) {
   if candidate.squared_distance > @limit { return }
@@ -85,9 +163,31 @@ fn Search.consider(edit self, candidate: Nearest) {
 
 // The closest rows come first, so that what they hold narrows the rest of the search.
 fn Finder.search_around(self, span: Span, edit search: Search) {
+  claim search.follows(old search, span, @spans)
+  claim every each in @spans { search.rules_out(span, each) }
+
   var rows = 0
   while rows * rows <= search.limit {
+    invariant rows >= 0
+    invariant search.follows(old search, span, @spans)
+    invariant every each in @spans {
+      if -rows < each.span.y - span.y < rows { search.rules_out(span, each) }
+    }
+
     across = (search.limit - rows * rows).isqrt()
+    prove every each in @spans {
+      if (each.span.y == span.y - rows or each.span.y == span.y + rows)
+          and not is_across(span, each.span, across) {
+        span.squared_gap(each.span) > search.limit
+      }
+    } by {
+      distance.below_root(
+        max(max(each.span.west - span.east, span.west - each.span.east), 0),
+        across,
+        search.limit - rows * rows,
+      )
+    }
+
     if span.y - rows >= 0 { @search_row(span, span.y - rows, across, edit search) }
     if rows > 0 and span.y + rows <= last_point {
       @search_row(span, span.y + rows, across, edit search)
@@ -95,13 +195,28 @@ fn Finder.search_around(self, span: Span, edit search: Search) {
 
     rows += 1
   }
+
+  prove every each in @spans { search.rules_out(span, each) } by {
+    if not -rows < each.span.y - span.y < rows { distance.squares_grow(rows, each.span.y - span.y) }
+  }
 }
 
 // Considers the patches in row `y` that are at most `across` columns from the span.
 fn Finder.search_row(self, span: Span, y: Coordinate, across: Size, edit search: Search) {
+  claim search.follows(old search, span, @spans)
+  claim every each in @spans {
+    if each.span.y == y and is_across(span, each.span, across) { search.rules_out(span, each) }
+  }
+
   first = cell_at(max(span.west - across, 0), y)
   last = cell_at(min(span.east + across, last_point), y)
-  for each in @spans[@furthest.partition_point(cell => cell < first)..] {
+  start = @furthest.partition_point(cell => cell < first)
+  prove every i in 0..start { @spans[i].last() < first }
+  for at in start..@spans.size {
+    invariant search.follows(old search, span, @spans)
+    invariant every i in start..at { search.rules_out(span, @spans[i]) }
+
+    each = @spans[at]
     if each.first() > last { return }
     squared_distance = span.squared_distance(each.span)
     search.consider(Nearest { index: each.index, number: each.number, squared_distance })

@@ -1,6 +1,6 @@
 // Sorts damaged cells by what the survey before said about them.
 
-import ./cells { Cells }
+import ./cells { Cells, Coordinate, cell_at, cell_limit, count_in_both, row_length }
 import ./distance { Reach }
 import ./surveys { Survey, any_holds, any_may_hold }
 
@@ -63,15 +63,70 @@ pub fn measure(damaged: Cells, year: u16, before: read Survey?) -> Damage {
   Damage { area, new, lasting, undated: area - new - lasting }
 }
 
-// Counts the new cells that are within reach of last year's damage, if there's a survey from then.
-pub fn new_within_reach(survey: Survey, before: read Survey?, reach: Reach) -> Int? {
-  last = try before
-  if Int(last.year) + 1 != survey.year { return none }
-  new = newly_damaged(survey.damaged, survey.year, before)
-  new.intersection(distance.around(last.damaged, reach)).area()
+// Counts the cells of `target` before `end` that are within reach of `area`, one at a time.
+spec fn count_reached(target: Cells, area: Cells, reach: Int, end: Int) -> Int {
+  if end <= 0 { return 0 }
+  (x, y) = ((end - 1) % row_length, (end - 1) / row_length)
+  count_reached(target, area, reach, end - 1)
+    + Int(target.has(end - 1) and distance.reaches(area, x, y, reach))
 }
 
-// Counts the healthy cells that are within reach of the survey's own damage.
+fn area_reached(target: Cells, area: Cells, reach: Reach) -> Int {
+  claim result == count_reached(target, area, reach, cell_limit)
+
+  nearby = distance.around(area, reach)
+  proof counts_agree(target, area, nearby, reach, cell_limit)
+  target.intersection(nearby).area()
+}
+
+proof fn counts_agree(target: Cells, area: Cells, nearby: Cells, reach: Int, end: Int) {
+  require every x: Coordinate, y: Coordinate {
+    nearby.has(cell_at(x, y)) == distance.reaches(area, x, y, reach)
+  }
+
+  require end <= cell_limit
+  claim count_in_both(target, nearby, end) == count_reached(target, area, reach, end)
+  decreases end
+
+  if end > 0 { counts_agree(target, area, nearby, reach, end - 1) }
+}
+
+// `count` is the number of the survey's healthy cells that are within reach of its own damage.
+pub spec fn is_at_risk(count: Int?, survey: Survey, reach: Int) -> Bool {
+  count is some(found) and found == count_reached(survey.healthy, survey.damaged, reach, cell_limit)
+}
+
 pub fn at_risk(survey: Survey, reach: Reach) -> Int {
-  survey.healthy.intersection(distance.around(survey.damaged, reach)).area()
+  claim is_at_risk(result, survey, reach)
+
+  area_reached(survey.healthy, survey.damaged, reach)
+}
+
+// `count` is the number of new cells within reach of last year's damage, if there's a survey from
+// then.
+pub spec fn is_new_within_reach(
+  count: Int?,
+  survey: Survey,
+  before: read Survey?,
+  reach: Int,
+) -> Bool {
+  if before is some(last) and last.year + 1 == survey.year {
+    count is some(found)
+      and found == count_reached(
+        newly_damaged(survey.damaged, survey.year, before),
+        last.damaged,
+        reach,
+        cell_limit,
+      )
+  } else {
+    count is none
+  }
+}
+
+pub fn new_within_reach(survey: Survey, before: read Survey?, reach: Reach) -> Int? {
+  claim is_new_within_reach(result, survey, before, reach)
+
+  last = try before
+  if Int(last.year) + 1 != survey.year { return none }
+  area_reached(newly_damaged(survey.damaged, survey.year, before), last.damaged, reach)
 }

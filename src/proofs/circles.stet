@@ -1,0 +1,92 @@
+// Why distances can be worked out a span at a time, and not a cell at a time.
+part of distance
+
+pub proof fn squares_grow(short: Int, long: Int) {
+  require -long <= short <= long or long <= short <= -long
+  claim square(short) <= square(long)
+}
+
+pub proof fn below_root(length: Int, root: Int, squared: Int) {
+  require root >= 0, root * root <= squared < (root + 1) * (root + 1)
+  claim (square(length) <= squared) == (-root <= length <= root)
+}
+
+// Returns the column of the span's cell that's closest to column `x`.
+spec fn Span.closest(self, x: Int) -> Coordinate { max(@west, min(x, @east)) }
+
+proof fn closest_cell(span: Span, x: Int, y: Int) {
+  claim span.has(span.closest(x), span.y)
+  claim span.squared_to(x, y) == square(x - span.closest(x)) + square(y - span.y)
+  claim every u: Coordinate {
+    if span.has(u, span.y) { square(x - span.closest(x)) <= square(x - u) }
+  } by {
+    squares_grow(x - span.closest(x), x - u)
+  }
+}
+
+pub proof fn spans_are_as_near(spans: [Span], area: Cells, x: Int, y: Int, squared: Int) {
+  require are_spans_of(spans, area)
+  claim is_within(area, x, y, squared) == any span in spans { span.squared_to(x, y) <= squared }
+
+  prove every span in spans {
+    if span.squared_to(x, y) <= squared { is_within(area, x, y, squared) }
+  } by {
+    closest_cell(span, x, y)
+    prove area.has(cell_at(span.closest(x), span.y))
+  }
+
+  prove every span in spans {
+    every u: Coordinate, v: Coordinate {
+      if span.has(u, v) { span.squared_to(x, y) <= square(x - u) + square(y - v) }
+    }
+  } by {
+    closest_cell(span, x, y)
+  }
+}
+
+proof fn closest_cells(first: Span, second: Span) {
+  spec x = first.closest(second.west)
+  claim first.has(x, first.y) and second.squared_to(x, first.y) == first.squared_gap(second)
+  claim every u: Coordinate {
+    if first.has(u, first.y) { first.squared_gap(second) <= second.squared_to(u, first.y) }
+  } by {
+    squares_grow(
+      max(max(second.west - first.east, first.west - second.east), 0),
+      max(max(second.west - u, u - second.east), 0),
+    )
+  }
+}
+
+pub proof fn spans_are_as_close(
+  firsts: [Span],
+  first: Cells,
+  seconds: [Span],
+  second: Cells,
+  squared: Int,
+) {
+  require are_spans_of(firsts, first), are_spans_of(seconds, second)
+  claim are_within(first, second, squared) == any a in firsts {
+    any b in seconds { a.squared_gap(b) <= squared }
+  }
+
+  prove every a in firsts {
+    every b in seconds {
+      if a.squared_gap(b) <= squared { are_within(first, second, squared) }
+    }
+  } by {
+    closest_cells(a, b)
+    spans_are_as_near(seconds, second, a.closest(b.west), a.y, squared)
+    prove first.has(cell_at(a.closest(b.west), a.y))
+  }
+
+  prove every a in firsts {
+    every x: Coordinate, y: Coordinate {
+      if a.has(x, y) and is_within(second, x, y, squared) {
+        any b in seconds { a.squared_gap(b) <= squared }
+      }
+    }
+  } by {
+    spans_are_as_near(seconds, second, x, y, squared)
+    prove every b in seconds { a.squared_gap(b) <= b.squared_to(x, y) } by { closest_cells(a, b) }
+  }
+}
