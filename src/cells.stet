@@ -229,7 +229,8 @@ fn Cells.has_run(self, run: Run) -> Bool {
   claim result == every cell in run.start..run.end { @has(cell) }
 
   at = @runs.partition_point(each => each.end <= run.start)
-  prove @has(run.start) == (at < @runs.size and @runs[at].start <= run.start)
+
+  // Runs never touch, so no two can share the job of covering `run`.
   prove if at < @runs.size { not @has(@runs[at].end) }
   at < @runs.size and @runs[at].start <= run.start and run.end <= @runs[at].end
 }

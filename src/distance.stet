@@ -54,10 +54,6 @@ pub fn spans_of(area: Cells) -> List<Span> {
 
   var spans = List<Span>()
   for at, run in area.runs {
-    invariant every x: Coordinate, y: Coordinate {
-      covers(area.runs[..at], cell_at(x, y)) == any span in spans { span.has(x, y) }
-    }
-
     for y in row_of(run.start)..row_of(run.end - 1) + 1 {
       invariant every u: Coordinate, v: Coordinate {
         (covers(area.runs[..at], cell_at(u, v)) or (v < y and run.start <= cell_at(u, v) < run.end))
@@ -85,8 +81,6 @@ fn Span.surroundings(self, reach: Reach) -> List<Run> {
 
   prove every rows: Int {
     if square(rows) <= reach * reach { -reach <= rows <= reach }
-  } by {
-    below_root(rows, reach, reach * reach)
   }
 
   var runs = List<Run>()
@@ -125,7 +119,6 @@ pub fn around(area: Cells, reach: Reach) -> Cells {
   spans = spans_of(area)
   var runs = List<Run>(), done = 0
   while done < spans.size {
-    invariant 0 <= done <= spans.size
     invariant every x: Coordinate, y: Coordinate {
       covers(runs, cell_at(x, y)) == any_reaches(spans[..done], x, y, reach)
     }

@@ -4,7 +4,7 @@ part proofs/nearest
 
 import ./ancestry { Parent }
 import ./cells { Cell, Cells, Coordinate, cell_at, last_point }
-import ./distance { Direction, Reach, Span, are_within, square }
+import ./distance { Direction, Reach, Span, are_within }
 import ./regions { Region }
 
 // `index` is the source's place in the survey before, and `direction` leads from it to the patch.
@@ -89,16 +89,8 @@ fn Finder.new(patches: [Region]) -> Finder {
 
   var spans = List<PatchSpan>()
   for index, patch in patches {
-    invariant lays_out(spans, patches[..index])
-
-    spec earlier = spans
     own = distance.spans_of(patch.cells)
-    for at, span in own {
-      invariant spans
-        == earlier + own[..at].map(each => PatchSpan { span: each, index, number: patch.number })
-
-      spans.push(PatchSpan { span, index, number: patch.number })
-    }
+    spans.append(own.map(span => PatchSpan { span, index, number: patch.number }))
   }
 
   spans.sort_by_int(each => each.first())
@@ -106,9 +98,6 @@ fn Finder.new(patches: [Region]) -> Finder {
   for at, each in spans {
     invariant furthest.size == at
     invariant every i in 0..at { spans[i].last() <= reached }
-    invariant every j in 0..at {
-      every i in 0..=j { spans[i].last() <= furthest[j] }
-    }
 
     reached = max(reached, each.last())
     furthest.push(reached)
@@ -126,9 +115,7 @@ fn Finder.nearest(self, area: Cells, reach: Reach) -> Nearest? {
   var search = Search { limit: reach * reach, best: none }
   own = distance.spans_of(area)
   for at, span in own {
-    invariant search.best is not none or search.limit == reach * reach
-    invariant search.limit <= reach * reach
-    invariant search.best is none or any done in own[..at] { search.came_from(done, @spans) }
+    // No patch is nearer to the spans that are done than the best so far.
     invariant every done in own[..at] {
       every each in @spans { search.rules_out(done, each) }
     }
@@ -168,8 +155,6 @@ fn Finder.search_around(self, span: Span, edit search: Search) {
 
   var rows = 0
   while rows * rows <= search.limit {
-    invariant rows >= 0
-    invariant search.follows(old search, span, @spans)
     invariant every each in @spans {
       if -rows < each.span.y - span.y < rows { search.rules_out(span, each) }
     }
@@ -180,12 +165,6 @@ fn Finder.search_around(self, span: Span, edit search: Search) {
           and not is_across(span, each.span, across) {
         span.squared_gap(each.span) > search.limit
       }
-    } by {
-      distance.below_root(
-        max(max(each.span.west - span.east, span.west - each.span.east), 0),
-        across,
-        search.limit - rows * rows,
-      )
     }
 
     if span.y - rows >= 0 { @search_row(span, span.y - rows, across, edit search) }
@@ -194,10 +173,6 @@ fn Finder.search_around(self, span: Span, edit search: Search) {
     }
 
     rows += 1
-  }
-
-  prove every each in @spans { search.rules_out(span, each) } by {
-    if not -rows < each.span.y - span.y < rows { distance.squares_grow(rows, each.span.y - span.y) }
   }
 }
 
@@ -213,9 +188,6 @@ fn Finder.search_row(self, span: Span, y: Coordinate, across: Size, edit search:
   start = @furthest.partition_point(cell => cell < first)
   prove every i in 0..start { @spans[i].last() < first }
   for at in start..@spans.size {
-    invariant search.follows(old search, span, @spans)
-    invariant every i in start..at { search.rules_out(span, @spans[i]) }
-
     each = @spans[at]
     if each.first() > last { return }
     squared_distance = span.squared_distance(each.span)

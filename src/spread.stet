@@ -1,6 +1,6 @@
 // Sorts damaged cells by what the survey before said about them.
 
-import ./cells { Cells, Coordinate, cell_at, cell_limit, count_in_both, row_length }
+import ./cells { Cells, cell_limit, row_length }
 import ./distance { Reach }
 import ./surveys { Survey, any_holds, any_may_hold }
 
@@ -75,20 +75,7 @@ fn area_reached(target: Cells, area: Cells, reach: Reach) -> Int {
   claim result == count_reached(target, area, reach, cell_limit)
 
   nearby = distance.around(area, reach)
-  proof counts_agree(target, area, nearby, reach, cell_limit)
   target.intersection(nearby).area()
-}
-
-proof fn counts_agree(target: Cells, area: Cells, nearby: Cells, reach: Int, end: Int) {
-  require every x: Coordinate, y: Coordinate {
-    nearby.has(cell_at(x, y)) == distance.reaches(area, x, y, reach)
-  }
-
-  require end <= cell_limit
-  claim count_in_both(target, nearby, end) == count_reached(target, area, reach, end)
-  decreases end
-
-  if end > 0 { counts_agree(target, area, nearby, reach, end - 1) }
 }
 
 // `count` is the number of the survey's healthy cells that are within reach of its own damage.

@@ -1,12 +1,7 @@
 // Why distances can be worked out a span at a time, and not a cell at a time.
 part of distance
 
-pub proof fn squares_grow(short: Int, long: Int) {
-  require -long <= short <= long or long <= short <= -long
-  claim square(short) <= square(long)
-}
-
-pub proof fn below_root(length: Int, root: Int, squared: Int) {
+proof fn below_root(length: Int, root: Int, squared: Int) {
   require root >= 0, root * root <= squared < (root + 1) * (root + 1)
   claim (square(length) <= squared) == (-root <= length <= root)
 }
@@ -19,12 +14,10 @@ proof fn closest_cell(span: Span, x: Int, y: Int) {
   claim span.squared_to(x, y) == square(x - span.closest(x)) + square(y - span.y)
   claim every u: Coordinate {
     if span.has(u, span.y) { square(x - span.closest(x)) <= square(x - u) }
-  } by {
-    squares_grow(x - span.closest(x), x - u)
   }
 }
 
-pub proof fn spans_are_as_near(spans: [Span], area: Cells, x: Int, y: Int, squared: Int) {
+proof fn spans_are_as_near(spans: [Span], area: Cells, x: Int, y: Int, squared: Int) {
   require are_spans_of(spans, area)
   claim is_within(area, x, y, squared) == any span in spans { span.squared_to(x, y) <= squared }
 
@@ -32,7 +25,6 @@ pub proof fn spans_are_as_near(spans: [Span], area: Cells, x: Int, y: Int, squar
     if span.squared_to(x, y) <= squared { is_within(area, x, y, squared) }
   } by {
     closest_cell(span, x, y)
-    prove area.has(cell_at(span.closest(x), span.y))
   }
 
   prove every span in spans {
@@ -49,11 +41,6 @@ proof fn closest_cells(first: Span, second: Span) {
   claim first.has(x, first.y) and second.squared_to(x, first.y) == first.squared_gap(second)
   claim every u: Coordinate {
     if first.has(u, first.y) { first.squared_gap(second) <= second.squared_to(u, first.y) }
-  } by {
-    squares_grow(
-      max(max(second.west - first.east, first.west - second.east), 0),
-      max(max(second.west - u, u - second.east), 0),
-    )
   }
 }
 
@@ -75,8 +62,6 @@ pub proof fn spans_are_as_close(
     }
   } by {
     closest_cells(a, b)
-    spans_are_as_near(seconds, second, a.closest(b.west), a.y, squared)
-    prove first.has(cell_at(a.closest(b.west), a.y))
   }
 
   prove every a in firsts {
