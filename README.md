@@ -30,6 +30,42 @@ survey before, and otherwise *undated*. `ancestry` lists a patch's parents in th
 `since` names its earliest ancestor. `islands` counts the patch's holes that hold ground which was
 surveyed and is healthy, and gives the area of that ground.
 
+## Following a moving front
+This year's patch often lies beside last year's and shares no cell with it. `--reach N` looks up to N
+cells away, where N is a whole number from 1 to 200:
+
+    out/beetle report --reach 2 out/2023.bpo out/2024.bpo
+
+That report ends:
+
+    Survey 2024, compared with 2023
+    Damaged: 30 cells (13 new, 13 lasting, 4 undated)
+    New within reach: 12 of 13
+    At risk: 70 cells
+    patch  area  new  lasting  undated  islands      since    ancestry
+       #1    18   11        7        0  1 (3 cells)  2023 #1  merged from #1 (3 shared), #2 (4 shared)
+       #2     3    0        3        0  0            2023 #3  split from #3 (3 shared)
+       #3     4    1        3        0  0            2023 #3  split from #3 (3 shared)
+       #4     1    1        0        0  0            2023 #3  near #3 (2 cells W)
+       #5     4    0        0        4  0            2024 #5  first seen
+    2023 #4 has no descendant. Cells found healthy: 1 of 1
+    The old reader and writer agree.
+
+Distance is the straight line between cells' centres, and between patches it's that of their closest
+cells. So cells that share an edge are 1 apart, and cells that touch at a corner need a reach of 2.
+- `near #3 (2 cells W)` names the *source* of a patch with no parent: the nearest patch of the survey
+  before that's within reach, with a tie going to the lower number. The distance is rounded up, and
+  the direction is the way from the source to the patch. The patch takes its source's `since`.
+  **A source is only the nearest candidate.** The beetles may have come from somewhere else.
+- A source with no child is listed as in `2023 #4 moved on to #3, #2`, in place of "has no descendant".
+- A patch that's all new, with no parent and no source, is a `new outbreak` only if every cell within
+  reach was surveyed and healthy last year. Otherwise it's `source unknown`.
+- `New within reach` counts the new cells within reach of last year's damage, out of all new cells.
+  It's only printed if the survey before is from the previous year.
+- `At risk` counts the healthy cells within reach of this survey's damage, islands included. That's
+  the forest to inspect next.
+
+## Exit codes
 | Exit code | Meaning |
 |-|-|
 | 0 | All is well. |
@@ -39,13 +75,24 @@ surveyed and is healthy, and gives the area of that ground.
 | 4 | The old code disagrees with the new. The report says where, and gives the new reader's figures. |
 | 141 | The output went to a pipe that was closed early, as by `head`. There's no message. |
 
+## Limits
+- **Old damage beyond a badly cut outline's rectangle can be called new.** A patch with a bad outline
+  is left out, and only the rectangle around each of its outlines, and one cell beyond, is in doubt.
+  If just the west side of a 10 by 10 patch was stored, 90 of its cells are called new the next year.
+- **Every overlapping pair of patches gets a line.** A faulty file with 3,000 patches on one spot gives
+  4.5 million lines, and takes 630 MB.
+
 Two surveys with 150,000 patches between them take about a second. The old reader visits every cell
 of the rectangle around outlines that have rows in common. So scattered pieces cost little, but a
 record whose outlines cross every row and span the grid's width adds about three seconds.
 
+Three surveys of 100,000 small patches take about 5 seconds, or 7 to 10 with a reach of 20, or 20 to
+30 with a reach of 200.
+
 ## What's proved
 These hold for any records, once a file's bytes have been parsed into them. They're about runs that
-finish, and don't rule out a panic. src/rules.stet states the first two by the records alone.
+finish, with any reach or none, and don't rule out a panic. src/rules.stet states the first two by the
+records alone.
 - **Area.** A patch's cells are exactly those inside an odd number of its outlines, so an island's
   are excluded. Each patch record gets its own figures, and its area is the count of those cells. A
   survey's total counts each damaged cell once.
@@ -63,9 +110,18 @@ finish, and don't rule out a panic. src/rules.stet states the first two by the r
   it, each with the count of those cells. No two patches in a survey have the same number. A
   patch is called merged exactly when it lists several parents, and only called spread if some of it
   is new.
+- **Sources.** With a reach, a patch with no parent has a source exactly when a patch of the survey
+  before is within reach. None is nearer than the source, or as near with a lower number, and its
+  distance is exact. No other patch has a source, and just those with one are called near.
+- **Outbreaks.** With a reach, a patch that's all new, with no parent and no source, is called a new
+  outbreak if every cell of the grid within reach was surveyed and healthy last year, and otherwise
+  "source unknown". No other patch is called either.
+- **Counts within reach.** The cells at risk, and the new cells within reach, are counted exactly.
+  Without a reach there's neither count, and no source is called unknown.
 
-The proofs about figures and parents end at the history that `history.follow` works out from a
-series of surveys. Handing it the surveys, and putting its answer into words, is only tested.
+The proofs about figures, parents, sources and outbreaks end at the history that `history.follow`
+works out from a series of surveys. Handing it the surveys and the reach, and putting its answer into
+words, is only tested.
 
 ## What's checked on every run
 - The old reader fills the same cells, and the old writer's outlines of them read back unchanged.
@@ -75,10 +131,12 @@ series of surveys. Handing it the surveys, and putting its answer into words, is
 A plain model (src/model.tests) works on 7 by 7 cells. It's given random maps that the old writer
 traced, and random files (src/sketches.tests) with bad outlines, overlapping patches, several blocks
 and shuffled records, against each edge of the grid. The whole command is run on those files too.
-That covers:
+Each is tried without a reach and with five. That covers:
 - Parsing a file's bytes into records.
 - Counting islands, naming the earliest ancestor, telling whether a parent split, listing no parent
   twice, and listing the patches that have no descendant.
+- A source's direction, taking its `since`, listing where it moved on to, and that a reach changes no
+  island, split or problem.
 - Finding and wording the problems other than open outlines, and listing no problem that isn't there.
 - That each year's section gets that year's figures and problems.
 
