@@ -1,7 +1,9 @@
 # Notes
 
 ## Open questions
-None.
+- Should a damaged cell be called new if it was healthy when last seen, but hidden last year? "Look
+  back past a cloud" says to date it by what the earlier survey found, which could mean new. But
+  SPEC.md says that ground that wasn't surveyed last year never is (rule 2), so it stays undated.
 
 ## Rules that always hold
 1. A patch's area is its exact count of cells, with healthy islands excluded.
@@ -17,6 +19,10 @@ None.
 8. With a reach, a patch with no parent gets the nearest source within reach, whenever there is one.
 9. A reach changes no area, island, parent, problem or count of new, lasting or undated cells. Without
    one, the report has nothing about sources, reach or risk.
+10. A damaged cell is lasting exactly when it was also damaged in the latest earlier survey that saw
+    it, however long ago. A survey saw the cells that it shows as damaged or as healthy.
+11. A cell that the survey before saw is dated by that survey alone.
+12. New, lasting and undated cells add up to the area, for each patch and each survey.
 
 ## Other rules
 - The old C code defines the file format, in legacy/outline.h.
@@ -36,6 +42,8 @@ None.
 - A patch counts as damage even where it lies outside its own year's surveyed blocks.
 - Without a reach, a patch with no parent is a "new outbreak" if all its cells are new, and else
   "first seen".
+- With a reach or without, a patch that would be "first seen" is "seen again" if it has a lasting
+  cell. Its `since` is itself.
 - A patch with one parent is "split from" it if the parent has another child, and else "spread from"
   it if it has new cells, or "continues". With several it's "merged from" them, or "split and merged"
   if one of them has another child.
