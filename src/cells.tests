@@ -21,6 +21,7 @@ test "sets agree with plain lists of cells" (a: List<(Small, Small)>, b: List<(S
   expect listed(set_of(a)) == plain(a)
   expect set_of(a).area() == plain(a).size
   expect listed(set_of(a).intersection(set_of(b))) == plain(a).filter(cell => plain(b).has(cell))
+  expect listed(set_of(a).union(set_of(b))) == plain(a + b)
   expect listed(set_of(a).without(set_of(b))) == plain(a).filter(cell => not plain(b).has(cell))
   expect set_of(a).has_all(set_of(b)) == plain(b).all(cell => plain(a).has(cell))
 }

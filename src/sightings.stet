@@ -1,0 +1,41 @@
+// Remembers how each cell looked when a survey last saw it.
+
+import ./cells { Cells }
+import ./surveys { Survey }
+
+// The cells that some consecutive surveys saw, and those of them that were damaged when last seen.
+data Layer { seen: Cells, damaged: Cells }
+
+fn Layer.run_count(self) -> Int { @seen.runs.size + @damaged.runs.size }
+
+fn Layer.over(self, older: Layer) -> Layer {
+  Layer { seen: @seen.union(older.seen), damaged: @damaged.union(older.damaged.without(@seen)) }
+}
+
+// The oldest layer is first, and each has over twice the runs of the next. So there are few to
+// search, and adding a small survey doesn't mean copying all that came before it.
+pub type Sightings { layers: List<Layer> = [] }
+
+pub fn Sightings.new() -> Sightings { Sightings {} }
+
+// Surveys are added in order of year.
+pub fn Sightings.add(edit self, survey: Survey) {
+  var top = Layer { seen: survey.damaged.union(survey.healthy), damaged: survey.damaged }
+  while @layers.last() is some(older) and older.run_count() <= 2 * top.run_count() {
+    top = top.over(older)
+    _ = @layers.pop()
+  }
+
+  @layers.push(top)
+}
+
+// Those cells of `ground` that were damaged when they were last seen.
+pub fn Sightings.last_seen_damaged(self, ground: Cells) -> Cells { damaged_in(@layers, ground) }
+
+fn damaged_in(layers: [Layer], ground: Cells) -> Cells {
+  top = layers.last() else return Cells()
+
+  // `without` visits all of its argument, so it's only given the part that matters.
+  unseen = ground.without(ground.intersection(top.seen))
+  ground.intersection(top.damaged).union(damaged_in(layers[..layers.size - 1], unseen))
+}
