@@ -213,7 +213,7 @@ fn Cells.extend_within(edit self, run: Run, other: Cells) {
 pub fn Cells.union(self, other: Cells) -> Cells {
   claim every cell: Int { result.has(cell) == (@has(cell) or other.has(cell)) }
 
-  covered_by(@runs + other.runs)
+  covered_by(copy @runs + other.runs)
 }
 
 pub fn Cells.without(self, other: Cells) -> Cells {

@@ -1,10 +1,11 @@
 // Follows patches through a series of surveys.
 
 import ./ancestry { Family, Newness, Origin }
-import ./cells { Coordinate, cell_at }
+import ./cells { Cells, Coordinate, cell_at, cell_limit }
 import ./distance { Reach }
 import ./islands
 import ./regions { Region }
+import ./sightings { Sightings }
 import ./sources { Source }
 import ./spread { Damage }
 import ./surveys { Survey }
@@ -65,6 +66,15 @@ pub spec fn Year.measures(self, survey: Survey, before: read Survey?) -> Bool {
     and every at, patch in survey.patches {
       @patches[at].number == patch.number
         and @patches[at].damage.measures(patch.cells, survey.year, before)
+    }
+}
+
+// The total and each patch count as lasting their cells that `past` last saw as damaged.
+pub spec fn Year.looks_back(self, survey: Survey, past: [Survey]) -> Bool {
+  @total.lasting == spread.count_lasting(survey.damaged, past, cell_limit)
+    and @patches.size == survey.patches.size
+    and every at, patch in survey.patches {
+      @patches[at].damage.lasting == spread.count_lasting(patch.cells, past, cell_limit)
     }
 }
 
@@ -167,18 +177,28 @@ pub fn follow(series: [Survey], reach: Reach? = none) -> List<Year> {
   claim if series.size > 0 { result[0].follows_fronts(series[0], none, reach) }
   claim every at in 1..series.size { result[at].follows_fronts(series[at], series[at - 1], reach) }
 
+  // Its lasting cells come from all the surveys before it.
+  claim every at, survey in series { result[at].looks_back(survey, series[..at]) }
+
+  // No cell is counted as both new and lasting.
+  claim every year in result {
+    year.total.undated >= 0 and every patch in year.patches { patch.damage.undated >= 0 }
+  }
+
   claim every year in result {
     every patch in year.patches { patch.is_outbreak_only_if_new() and patch.origin_fits() }
   }
 
-  var years = List<Year>()
+  var years = List<Year>(), seen = Sightings()
   for at, survey in series {
     invariant years.size == at
 
     year = if at == 0 {
-      describe(survey, none, [], reach)
+      describe(survey, none, Cells(), [], reach)
     } else {
-      describe(survey, series[at - 1], years[at - 1].patches, reach)
+      seen.add(series[at - 1])
+      lasting = seen.last_seen_damaged(survey.damaged)
+      describe(survey, series[at - 1], lasting, years[at - 1].patches, reach)
     }
 
     years.push(year)
@@ -187,8 +207,14 @@ pub fn follow(series: [Survey], reach: Reach? = none) -> List<Year> {
   years
 }
 
-// `earlier` has the entries for the patches in `before`.
-fn describe(survey: Survey, before: read Survey?, earlier: [PatchEntry], reach: Reach?) -> Year {
+// `lasting` has the survey's lasting cells, and `earlier` the entries for the patches in `before`.
+fn describe(
+  survey: Survey,
+  before: read Survey?,
+  lasting: Cells,
+  earlier: [PatchEntry],
+  reach: Reach?,
+) -> Year {
   proved require are_entries_for(earlier, patches_of(before))
   claim result.measures(survey, before)
   claim result.has_parents(survey, patches_of(before))
@@ -209,12 +235,12 @@ fn describe(survey: Survey, before: read Survey?, earlier: [PatchEntry], reach: 
 
   patches = List.filled_by(
     survey.patches.size,
-    at => entry(survey, at, before, earlier, family, found[at], reach),
+    at => entry(survey, at, before, lasting, earlier, family, found[at], reach),
   )
   Year {
     year: survey.year,
     year_before: before?.year,
-    total: spread.measure(survey.damaged, survey.year, before),
+    total: spread.measure(survey.damaged, survey.year, before, lasting),
     new_within_reach: if reach is some(limit) {
       spread.new_within_reach(survey, before, limit)
     } else {
@@ -230,6 +256,7 @@ fn entry(
   survey: Survey,
   index: Size,
   before: read Survey?,
+  lasting: Cells,
   earlier: [PatchEntry],
   family: Family,
   source: Source?,
@@ -257,7 +284,7 @@ fn entry(
 
   patch = survey.patches[index]
   parents = family.parents[index]
-  damage = spread.measure(patch.cells, survey.year, before)
+  damage = spread.measure(patch.cells, survey.year, before, lasting)
   enclosed = islands.of(patch.cells, survey.healthy)
   has_sibling = parents.any(parent => family.child_counts[parent.index] > 1)
   by_overlap = ancestry.origin(parents.size, has_sibling, newness(damage))

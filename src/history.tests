@@ -50,6 +50,31 @@ test "a patch is traced to its earliest ancestor, through merges and splits" {
   expect years[3].patches.all(each => each.oldest == PatchName { year: 2021, number: 7 })
 }
 
+// The new, lasting and undated cells of the last survey's only patch.
+fn dates(rows: [Str]) -> (Int, Int, Int) {
+  year = history_of(rows)[rows.size - 1]
+  expect year.patches.map(each => each.damage) == [year.total]
+  (year.total.new, year.total.lasting, year.total.undated)
+}
+
+test "a hidden cell is lasting if it was damaged when it was last seen, however long ago" {
+  expect dates(["1", " ", " ", " ", " ", "1"]) == (0, 1, 0)
+  expect dates([".", "1", " ", "1"]) == (0, 1, 0)
+  expect dates(["1  ", " 2 ", "  3", "1111"]) == (0, 3, 1)
+}
+
+test "damage isn't lasting if the cell has been seen healthy since" {
+  expect dates(["1", ".", "1"]) == (1, 0, 0)
+  expect dates(["1", " ", ".", "1"]) == (1, 0, 0)
+  expect dates(["1", ".", " ", "1"]) == (0, 0, 1)
+}
+
+test "a cell that was hidden last year isn't new, even if it was healthy the year before" {
+  expect dates([".", " ", "1"]) == (0, 0, 1)
+  expect history_of(["1..", "1  ", "112"])[2].patches.map(each => each.origin)
+    == [:continued, :first_seen]
+}
+
 test "a patch that ends is only healthy where it was surveyed again" {
   expect history_of(["111.22.3", ".. .   3"])[1].ended
     == [Ended { number: 1, area: 3, healthy: 2 }, Ended { number: 2, area: 2, healthy: 0 }]

@@ -60,9 +60,15 @@ fn island_labels(walls: [Int]) -> List<Int> {
   }
 }
 
-fn damage(cells: [Int], before: PlainSurvey, now: PlainSurvey) -> Damage {
-  new = cells.count(at => before.healthy.has(at) and before.year + 1 == now.year)
-  lasting = cells.count(at => before.is_damaged(at))
+fn PlainSurvey.saw(self, at: Int) -> Bool { @is_damaged(at) or @healthy.has(at) }
+
+fn damage(cells: [Int], past: [PlainSurvey], now: PlainSurvey) -> Damage {
+  var new = 0, lasting = 0
+  for at in cells {
+    latest = past.last_where(survey => survey.saw(at)) else continue
+    if latest.is_damaged(at) { lasting += 1 } else if latest.year + 1 == now.year { new += 1 }
+  }
+
   Damage { area: cells.size, new, lasting, undated: cells.size - new - lasting }
 }
 
@@ -129,9 +135,9 @@ fn origin(
   now: PlainSurvey,
   patch: PlainPatch,
   parents: [PlainPatch],
+  found: Damage,
   reach: Reach?,
 ) -> Origin {
-  found = damage(patch.cells, before, now)
   is_split = parents.any(parent => {
     now.patches.any(other => other.number != patch.number and parent.shared(other) > 0)
   })
@@ -155,6 +161,7 @@ fn origin(
 }
 
 fn entry(
+  past: [PlainSurvey],
   before: PlainSurvey,
   earlier: [PatchEntry],
   now: PlainSurvey,
@@ -170,14 +177,15 @@ fn entry(
     if source?.number == each.number { oldest = each.oldest }
   }
 
+  found = damage(patch.cells, past, now)
   labels = island_labels(patch.cells)
   on_islands = now.healthy.filter(at => labels[at] >= 0)
   PatchEntry {
     number: patch.number,
-    damage: damage(patch.cells, before, now),
+    damage: found,
     islands: Set.of(on_islands.map(at => labels[at])).size,
     island_cells: on_islands.size,
-    origin: origin(before, now, patch, parents, reach),
+    origin: origin(before, now, patch, parents, found, reach),
     parents: parents.map(parent => Link { number: parent.number, shared: parent.shared(patch) }),
     source,
     oldest,
@@ -208,12 +216,13 @@ fn new_within_reach(before: PlainSurvey, now: PlainSurvey, reach: Reach?) -> Int
 pub fn follow(series: [PlainSurvey], reach: Reach?) -> List<Year> {
   var years = List<Year>(), earlier = List<PatchEntry>()
   var before = PlainSurvey { year: 0, patches: [], healthy: [] }
-  for now in series {
-    earlier = now.patches.map(patch => entry(before, earlier, now, patch, reach))
+  for index, now in series {
+    past = series[..index]
+    earlier = now.patches.map(patch => entry(past, before, earlier, now, patch, reach))
     years.push(Year {
       year: now.year,
       year_before: if years.is_empty() { none } else { before.year },
-      total: damage(cells_where(at => now.is_damaged(at)), before, now),
+      total: damage(cells_where(at => now.is_damaged(at)), past, now),
       new_within_reach: new_within_reach(before, now, reach),
       at_risk: reach.map(limit => now.healthy.count(at => now.reaches(at, limit))),
       patches: earlier,

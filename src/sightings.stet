@@ -3,6 +3,12 @@
 import ./cells { Cells }
 import ./surveys { Survey }
 
+// Whether the latest survey in `past` that saw the cell found it damaged.
+pub spec fn was_damaged(past: [Survey], cell: Int) -> Bool {
+  last = past.last() else return false
+  if last.saw(cell) { last.damaged.has(cell) } else { was_damaged(past[..past.size - 1], cell) }
+}
+
 // The cells that some consecutive surveys saw, and those of them that were damaged when last seen.
 data Layer { seen: Cells, damaged: Cells }
 

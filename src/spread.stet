@@ -1,13 +1,14 @@
-// Sorts damaged cells by what the survey before said about them.
+// Sorts damaged cells by what earlier surveys said about them.
 
 import ./cells { Cells, cell_limit, row_length }
 import ./distance { Reach }
+import ./sightings { was_damaged }
 import ./surveys { Survey, any_holds, any_may_hold }
 
 pub data Damage {
   area: Int,
   new: Int,      // surveyed and healthy last year
-  lasting: Int,  // damaged in the survey before
+  lasting: Int,  // damaged when it was last seen
   undated: Int,  // nobody can say when
 }
 
@@ -36,7 +37,7 @@ pub fn newly_damaged(damaged: Cells, year: u16, before: read Survey?) -> Cells {
   damaged.intersection(last.healthy)
 }
 
-// Whether these are the right figures for `damaged`, by counting a cell at a time.
+// Whether `area` and `new` are right for `damaged`, by counting a cell at a time, and all add up.
 pub spec fn Damage.measures(self, damaged: Cells, year: u16, before: read Survey?) -> Bool {
   @area == damaged.count()
     and @new
@@ -45,21 +46,28 @@ pub spec fn Damage.measures(self, damaged: Cells, year: u16, before: read Survey
       } else {
         0
       })
-    and @lasting == (if before is some(last) { damaged.count_shared(last.damaged) } else { 0 })
     and @new + @lasting + @undated == @area
 }
 
-pub fn measure(damaged: Cells, year: u16, before: read Survey?) -> Damage {
+// Counts the cells of `damaged` before `end` that were damaged when last seen, one at a time.
+pub spec fn count_lasting(damaged: Cells, past: [Survey], end: Int) -> Int {
+  if end <= 0 { return 0 }
+  count_lasting(damaged, past, end - 1) + Int(damaged.has(end - 1) and was_damaged(past, end - 1))
+}
+
+// `lasting_cells` are those of the whole survey.
+pub fn measure(damaged: Cells, year: u16, before: read Survey?, lasting_cells: Cells) -> Damage {
   claim result.area == damaged.count()
   claim result.new == newly_damaged(damaged, year, before).count()
+  claim result.lasting == damaged.count_shared(lasting_cells)
   claim result.measures(damaged, year, before)
 
   // No cell is counted as both new and lasting, which would leave a negative number undated.
-  claim result.undated >= 0
+  claim result.undated >= 0 or (before is some(last) and lasting_cells.meets(last.healthy))
 
   area = damaged.area()
   new = newly_damaged(damaged, year, before).area()
-  lasting = if before is some(last) { damaged.intersection(last.damaged).area() } else { 0 }
+  lasting = damaged.intersection(lasting_cells).area()
   Damage { area, new, lasting, undated: area - new - lasting }
 }
 

@@ -1,5 +1,6 @@
 import ./helpers { block, outline, patch, rectangle, survey_file }
 import ./format
+import ./sightings { Sightings }
 
 fn survey(year: u16, records: [List<u8>]) -> Survey {
   Survey(format.parse(survey_file(year, records)))
@@ -13,24 +14,28 @@ fn earlier(year: u16) -> Survey {
   survey(year, [block(1, [rectangle(0, 0, 6, 1)]), patch(1, [rectangle(0, 0, 2, 1)])])
 }
 
+fn measure_strip(year: u16, before: read Survey?) -> Damage {
+  var seen = Sightings()
+  if before is some(last) { seen.add(last) }
+  measure(strip(), year, before, seen.last_seen_damaged(strip()))
+}
+
 test "only ground that was surveyed and healthy is newly damaged" {
-  expect measure(strip(), 2024, earlier(2023))
-    == Damage { area: 10, new: 4, lasting: 2, undated: 4 }
+  expect measure_strip(2024, earlier(2023)) == Damage { area: 10, new: 4, lasting: 2, undated: 4 }
 }
 
 test "nothing is new in the first survey, or after a year with none" {
-  expect measure(strip(), 2024, none) == Damage { area: 10, new: 0, lasting: 0, undated: 10 }
-  expect measure(strip(), 2024, earlier(2022))
-    == Damage { area: 10, new: 0, lasting: 2, undated: 8 }
-  expect measure(strip(), 0, earlier(65535)).new == 0
+  expect measure_strip(2024, none) == Damage { area: 10, new: 0, lasting: 0, undated: 10 }
+  expect measure_strip(2024, earlier(2022)) == Damage { area: 10, new: 0, lasting: 2, undated: 8 }
+  expect measure_strip(0, earlier(65535)).new == 0
 }
 
 test "a hole in last year's surveyed ground wasn't surveyed" {
   before = survey(2023, [block(1, [rectangle(0, 0, 10, 5), rectangle(4, 0, 3, 2)])])
-  expect measure(strip(), 2024, before).new == 7
+  expect measure_strip(2024, before).new == 7
 }
 
 test "damage isn't new just because last year's outline of it was open" {
   before = survey(2023, [block(1, [rectangle(0, 0, 10, 1)]), patch(1, [outline(0, 0, "SEEENW")])])
-  expect measure(strip(), 2024, before) == Damage { area: 10, new: 6, lasting: 0, undated: 4 }
+  expect measure_strip(2024, before) == Damage { area: 10, new: 6, lasting: 0, undated: 4 }
 }

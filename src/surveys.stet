@@ -21,6 +21,8 @@ pub type Survey {
         and not any_may_hold(@patches, cell))
   }
 
+pub spec fn Survey.saw(self, cell: Int) -> Bool { @damaged.has(cell) or @healthy.has(cell) }
+
 pub spec fn any_holds(regions: [Region], cell: Int) -> Bool {
   any region in regions { region.cells.has(cell) }
 }
