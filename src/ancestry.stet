@@ -230,6 +230,7 @@ pub table Origin   | label: Str {
   outbreak         | "new outbreak"
   source_unknown   | "source unknown"
   first_seen       | "first seen"
+  seen_again       | "seen again"
   near             | "near"
   continued        | "continues"
   spread           | "spread from"

@@ -35,7 +35,7 @@ spec fn PatchEntry.is_outbreak_only_if_new(self) -> Bool {
 // calls some of the patch new.
 spec fn PatchEntry.origin_fits(self) -> Bool {
   match @origin {
-    :outbreak | :source_unknown | :first_seen | :near => @parents.is_empty()
+    :outbreak | :source_unknown | :first_seen | :seen_again | :near => @parents.is_empty()
     :continued => @parents.size == 1 and @damage.new == 0
     :spread => @parents.size == 1 and @damage.new > 0
     :split => @parents.size == 1
@@ -292,6 +292,8 @@ fn entry(
     :near
   } else if by_overlap == :outbreak and may_have_unseen_source(patch, before, reach) {
     :source_unknown
+  } else if by_overlap == :first_seen and damage.lasting > 0 {
+    :seen_again
   } else {
     by_overlap
   }

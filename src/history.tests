@@ -75,6 +75,13 @@ test "a cell that was hidden last year isn't new, even if it was healthy the yea
     == [:continued, :first_seen]
 }
 
+test "a patch that's seen again starts its own line, which its children carry on" {
+  years = history_of(["7..", " ..", "33.", "555"], each<Reach?>(none, 2))
+  expect years.map(year => year.patches.map(each => each.origin))
+    == [[:first_seen], [], [:seen_again], [:spread]]
+  expect years[2..].all(year => year.patches[0].oldest == PatchName { year: 2023, number: 3 })
+}
+
 test "a patch that ends is only healthy where it was surveyed again" {
   expect history_of(["111.22.3", ".. .   3"])[1].ended
     == [Ended { number: 1, area: 3, healthy: 2 }, Ended { number: 2, area: 2, healthy: 0 }]

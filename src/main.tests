@@ -440,3 +440,206 @@ test "ground in doubt within reach leaves the source unknown" with scenarios {
     }
   })
 }
+
+// A cloud hid the west half of a square of 20 by 20 cells.
+fn write_cloudy_survey(year: u16, patches: [List<u8>]) {
+  write_file("{year}.bpo", survey_file(year, [block(1, [rectangle(10, 0, 10, 20)])] + patches))
+}
+
+test "a patch that a cloud hid is seen again" with scenarios {
+  with_tool(() => {
+    write_survey(2049, 20, [patch(1, [rectangle(2, 2, 3, 3)])])
+    write_cloudy_survey(2050, [])
+    write_survey(2051, 20, [patch(4, [rectangle(2, 2, 3, 3)]), patch(5, [rectangle(15, 15, 1, 1)])])
+    expect run_command("report 2049.bpo 2050.bpo 2051.bpo") == CommandResult {
+      stdout: """
+        Survey 2049, the first
+        Damaged: 9 cells (0 new, 0 lasting, 9 undated)
+        patch  area  new  lasting  undated  islands  since    ancestry
+           #1     9    0        0        9  0        2049 #1  first seen
+        The old reader and writer agree.
+
+        Survey 2050, compared with 2049
+        Damaged: 0 cells (0 new, 0 lasting, 0 undated)
+        2049 #1 has no descendant. Cells found healthy: 0 of 9
+        The old reader and writer agree.
+
+        Survey 2051, compared with 2050
+        Damaged: 10 cells (1 new, 9 lasting, 0 undated)
+        patch  area  new  lasting  undated  islands  since    ancestry
+           #4     9    0        9        0  0        2051 #4  seen again
+           #5     1    1        0        0  0        2051 #5  new outbreak
+        The old reader and writer agree.
+
+        """,
+    }
+  })
+}
+
+test "a half-hidden patch is dated cell by cell" with scenarios {
+  with_tool(() => {
+    write_survey(2049, 20, [patch(1, [rectangle(8, 2, 4, 2)])])
+    write_cloudy_survey(2050, [patch(1, [rectangle(10, 2, 2, 2)])])
+    write_survey(2051, 20, [patch(1, [rectangle(8, 2, 5, 2)])])
+    expect run_command("report 2049.bpo 2050.bpo 2051.bpo") == CommandResult {
+      stdout: """
+        Survey 2049, the first
+        Damaged: 8 cells (0 new, 0 lasting, 8 undated)
+        patch  area  new  lasting  undated  islands  since    ancestry
+           #1     8    0        0        8  0        2049 #1  first seen
+        The old reader and writer agree.
+
+        Survey 2050, compared with 2049
+        Damaged: 4 cells (0 new, 4 lasting, 0 undated)
+        patch  area  new  lasting  undated  islands  since    ancestry
+           #1     4    0        4        0  0        2049 #1  continues #1 (4 shared)
+        The old reader and writer agree.
+
+        Survey 2051, compared with 2050
+        Damaged: 10 cells (2 new, 8 lasting, 0 undated)
+        patch  area  new  lasting  undated  islands  since    ancestry
+           #1    10    2        8        0  0        2049 #1  spread from #1 (4 shared)
+        The old reader and writer agree.
+
+        """,
+    }
+  })
+}
+
+test "ground in doubt is looked past too" with scenarios {
+  with_tool(() => {
+    write_survey(2049, 20, [patch(1, [rectangle(5, 5, 2, 2)])])
+    write_survey(2050, 20, [patch(1, [outline(5, 5, "SSEENNW")])])
+    write_survey(2051, 20, [patch(1, [rectangle(5, 5, 2, 2)])])
+    expect run_command("report 2049.bpo 2050.bpo 2051.bpo") == CommandResult {
+      exit_code: 1,
+      stdout: """
+        Survey 2049, the first
+        Damaged: 4 cells (0 new, 0 lasting, 4 undated)
+        patch  area  new  lasting  undated  islands  since    ancestry
+           #1     4    0        0        4  0        2049 #1  first seen
+        The old reader and writer agree.
+
+        Survey 2050, compared with 2049
+        Damaged: 0 cells (0 new, 0 lasting, 0 undated)
+        2049 #1 has no descendant. Cells found healthy: 0 of 4
+        Problem: patch 1 is left out: outline 1, from (5, 5), doesn't close, but ends at (6, 5)
+        The old reader and writer agree.
+
+        Survey 2051, compared with 2050
+        Damaged: 4 cells (0 new, 4 lasting, 0 undated)
+        patch  area  new  lasting  undated  islands  since    ancestry
+           #1     4    0        4        0  0        2051 #1  seen again
+        The old reader and writer agree.
+
+        """,
+    }
+  })
+}
+
+test "looking back goes past several surveys and missing years" with scenarios {
+  with_tool(() => {
+    write_file("2049.bpo", survey_file(2049, [
+      block(1, [rectangle(0, 0, 5, 20)]),
+      patch(1, [rectangle(2, 2, 3, 3)]),
+    ]))
+    write_cloudy_survey(2050, [])
+    write_cloudy_survey(2051, [])
+    write_survey(2054, 20, [patch(1, [rectangle(2, 2, 4, 3)]), patch(2, [rectangle(7, 12, 2, 1)])])
+    expect run_command("report 2054.bpo 2049.bpo 2051.bpo 2050.bpo") == CommandResult {
+      stdout: """
+        Survey 2049, the first
+        Damaged: 9 cells (0 new, 0 lasting, 9 undated)
+        patch  area  new  lasting  undated  islands  since    ancestry
+           #1     9    0        0        9  0        2049 #1  first seen
+        The old reader and writer agree.
+
+        Survey 2050, compared with 2049
+        Damaged: 0 cells (0 new, 0 lasting, 0 undated)
+        2049 #1 has no descendant. Cells found healthy: 0 of 9
+        The old reader and writer agree.
+
+        Survey 2051, compared with 2050
+        Damaged: 0 cells (0 new, 0 lasting, 0 undated)
+        The old reader and writer agree.
+
+        Survey 2054, compared with 2051 (none from 2053, so nothing is called new)
+        Damaged: 14 cells (0 new, 9 lasting, 5 undated)
+        patch  area  new  lasting  undated  islands  since    ancestry
+           #1    12    0        9        3  0        2054 #1  seen again
+           #2     2    0        0        2  0        2054 #2  first seen
+        The old reader and writer agree.
+
+        """,
+    }
+  })
+}
+
+test "a patch that's seen again may be partly new" with scenarios {
+  with_tool(() => {
+    write_survey(2049, 20, [patch(1, [rectangle(7, 2, 4, 2)])])
+    write_cloudy_survey(2050, [])
+    write_survey(2051, 20, [patch(1, [rectangle(7, 2, 4, 2)])])
+    expect run_command("report 2049.bpo 2050.bpo 2051.bpo") == CommandResult {
+      stdout: """
+        Survey 2049, the first
+        Damaged: 8 cells (0 new, 0 lasting, 8 undated)
+        patch  area  new  lasting  undated  islands  since    ancestry
+           #1     8    0        0        8  0        2049 #1  first seen
+        The old reader and writer agree.
+
+        Survey 2050, compared with 2049
+        Damaged: 0 cells (0 new, 0 lasting, 0 undated)
+        2049 #1 has no descendant. Cells found healthy: 2 of 8
+        The old reader and writer agree.
+
+        Survey 2051, compared with 2050
+        Damaged: 8 cells (2 new, 6 lasting, 0 undated)
+        patch  area  new  lasting  undated  islands  since    ancestry
+           #1     8    2        6        0  0        2051 #1  seen again
+        The old reader and writer agree.
+
+        """,
+    }
+  })
+}
+
+test "a patch with a source is near it, and not seen again" with scenarios {
+  with_tool(() => {
+    write_survey(2049, 20, [patch(1, [rectangle(2, 2, 3, 3)]), patch(2, [rectangle(8, 10, 1, 1)])])
+    write_cloudy_survey(2050, [patch(7, [rectangle(10, 10, 1, 1)])])
+    write_survey(2051, 20, [patch(1, [rectangle(2, 2, 3, 3)]), patch(2, [rectangle(8, 10, 1, 1)])])
+    expect run_command("report --reach 2 2049.bpo 2050.bpo 2051.bpo") == CommandResult {
+      stdout: """
+        Survey 2049, the first
+        Damaged: 10 cells (0 new, 0 lasting, 10 undated)
+        At risk: 40 cells
+        patch  area  new  lasting  undated  islands  since    ancestry
+           #1     9    0        0        9  0        2049 #1  first seen
+           #2     1    0        0        1  0        2049 #2  first seen
+        The old reader and writer agree.
+
+        Survey 2050, compared with 2049
+        Damaged: 1 cell (1 new, 0 lasting, 0 undated)
+        New within reach: 1 of 1
+        At risk: 8 cells
+        patch  area  new  lasting  undated  islands  since    ancestry
+           #7     1    1        0        0  0        2049 #2  near #2 (2 cells E)
+        2049 #1 has no descendant. Cells found healthy: 0 of 9
+        2049 #2 moved on to #7. Cells found healthy: 0 of 1
+        The old reader and writer agree.
+
+        Survey 2051, compared with 2050
+        Damaged: 10 cells (0 new, 10 lasting, 0 undated)
+        New within reach: 0 of 0
+        At risk: 40 cells
+        patch  area  new  lasting  undated  islands  since    ancestry
+           #1     9    0        9        0  0        2051 #1  seen again
+           #2     1    0        1        0  0        2049 #2  near #7 (2 cells W)
+        2050 #7 moved on to #2. Cells found healthy: 1 of 1
+        The old reader and writer agree.
+
+        """,
+    }
+  })
+}

@@ -152,7 +152,10 @@ fn origin(
   }
 
   if source_of(before, patch, reach) is not none { return :near }
-  if found.area == 0 or found.new < found.area { return :first_seen }
+  if found.area == 0 or found.new < found.area {
+    return if found.lasting > 0 { :seen_again } else { :first_seen }
+  }
+
   if reach is some(limit) and not was_healthy_around(before, patch, limit) {
     return :source_unknown
   }
