@@ -93,3 +93,10 @@ text = report(
 )
 assert f"At risk: {200 * LAST} cells" in text and "New within reach: 30000 of 30000" in text
 assert text.count("near #1 (200 cells ") == 30000
+
+# 100,000 squares are hidden for 10,000 surveys, each of which finds one more of them healthy.
+first = lattice(0, 0)
+glimpses = [[b"S" + square[1:]] for square in first[1:10001]]
+text = report(first, *glimpses, first)
+assert "Damaged: 900000 cells (9 new, 810000 lasting, 89991 undated)" in text
+assert text.count("seen again") == 90000
