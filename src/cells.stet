@@ -213,7 +213,20 @@ fn Cells.extend_within(edit self, run: Run, other: Cells) {
 pub fn Cells.union(self, other: Cells) -> Cells {
   claim every cell: Int { result.has(cell) == (@has(cell) or other.has(cell)) }
 
-  covered_by(copy @runs + other.runs)
+  var either = Cells {}, mine: Size = 0, theirs: Size = 0
+  while mine < @runs.size or theirs < other.runs.size {
+    is_mine_next = theirs >= other.runs.size
+      or (mine < @runs.size and @runs[mine].start <= other.runs[theirs].start)
+    if is_mine_next {
+      either.extend(@runs[mine].start, @runs[mine].end)
+      mine += 1
+    } else {
+      either.extend(other.runs[theirs].start, other.runs[theirs].end)
+      theirs += 1
+    }
+  }
+
+  either
 }
 
 pub fn Cells.without(self, other: Cells) -> Cells {

@@ -18,8 +18,11 @@ fn Layer.over(self, older: Layer) -> Layer {
   Layer { seen: @seen.union(older.seen), damaged: @damaged.union(older.damaged.without(@seen)) }
 }
 
-// The oldest layer is first, and each has over twice the runs of the next. So there are few to
-// search, and adding a small survey doesn't mean copying all that came before it.
+// A higher ratio means fewer layers to search, but more merging.
+const layer_ratio = 4
+
+// The oldest layer is first, and each has over `layer_ratio` times the runs of the next. So there
+// are few to search, and adding a small survey doesn't mean copying all that came before it.
 pub type Sightings { layers: List<Layer> = [] }
 
 pub fn Sightings.new() -> Sightings { Sightings {} }
@@ -27,7 +30,7 @@ pub fn Sightings.new() -> Sightings { Sightings {} }
 // Surveys are added in order of year.
 pub fn Sightings.add(edit self, survey: Survey) {
   var top = Layer { seen: survey.damaged.union(survey.healthy), damaged: survey.damaged }
-  while @layers.last() is some(older) and older.run_count() <= 2 * top.run_count() {
+  while @layers.last() is some(older) and older.run_count() <= layer_ratio * top.run_count() {
     top = top.over(older)
     _ = @layers.pop()
   }
@@ -42,6 +45,7 @@ fn damaged_in(layers: [Layer], ground: Cells) -> Cells {
   top = layers.last() else return Cells()
 
   // `without` visits all of its argument, so it's only given the part that matters.
-  unseen = ground.without(ground.intersection(top.seen))
-  ground.intersection(top.damaged).union(damaged_in(layers[..layers.size - 1], unseen))
+  seen = ground.intersection(top.seen)
+  unseen = ground.without(seen)
+  seen.intersection(top.damaged).union(damaged_in(layers[..layers.size - 1], unseen))
 }

@@ -3,7 +3,7 @@ import ./cells { Run }
 import ./format
 import ./maps
 
-const width = 60
+const width = 600
 
 // `row` is a line of a text map.
 fn survey_of(row: Str) -> Survey { Survey(format.parse(maps.trace(0, row))) }
@@ -32,7 +32,7 @@ test "the latest survey that saw a cell decides" {
 test "a long series, of large and small surveys, agrees with a plain row of cells" (seed: u32) {
   var rng = random.new(seed), sightings = Sightings(), expected = List.filled(width, u8('-'))
   for _ in 0..20 {
-    rarity = 1 << rng.below(7)
+    rarity = 1 << rng.below(10)
     row = List.filled_by(width, _ => if rng.below(rarity) == 0 { "1."[rng.below(2)] } else { '?' })
     for x, mark in row {
       if mark != '?' {
@@ -47,11 +47,11 @@ test "a long series, of large and small surveys, agrees with a plain row of cell
 
 test "small surveys leave a large one alone, and make few layers" {
   var sightings = Sightings()
-  large = survey_of("1.".repeat(500))
+  large = survey_of("1.".repeat(2000))
   sightings.add(large)
   for x in 0..100 {
     sightings.add(survey_of("??".repeat(x) + "."))
-    expect sightings.layers[0].damaged == large.damaged and sightings.layers.size <= 8
+    expect sightings.layers[0].damaged == large.damaged and sightings.layers.size <= 5
   }
 
   expect sightings.picture(204) == "--".repeat(100) + "1-1-"
