@@ -215,6 +215,16 @@ pub fn Cells.union(self, other: Cells) -> Cells {
 
   var either = Cells {}, mine: Size = 0, theirs: Size = 0
   while mine < @runs.size or theirs < other.runs.size {
+    invariant mine <= @runs.size and theirs <= other.runs.size
+    invariant every done in either.runs {
+      (mine == @runs.size or done.start <= @runs[mine].start)
+        and (theirs == other.runs.size or done.start <= other.runs[theirs].start)
+    }
+
+    invariant every cell: Int {
+      either.has(cell) == (covers(@runs[..mine], cell) or covers(other.runs[..theirs], cell))
+    }
+
     is_mine_next = theirs >= other.runs.size
       or (mine < @runs.size and @runs[mine].start <= other.runs[theirs].start)
     if is_mine_next {

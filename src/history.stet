@@ -5,7 +5,7 @@ import ./cells { Cells, Coordinate, cell_at, cell_limit }
 import ./distance { Reach }
 import ./islands
 import ./regions { Region }
-import ./sightings { Sightings }
+import ./sightings
 import ./sources { Source }
 import ./spread { Damage }
 import ./surveys { Survey }
@@ -43,6 +43,14 @@ spec fn PatchEntry.origin_fits(self) -> Bool {
   }
 }
 
+// With no parent and no source, a patch is "seen again" just if some of it is lasting, and is its
+// own earliest ancestor. No patch with a lasting cell is "first seen".
+spec fn PatchEntry.is_seen_again_if_lasting(self, year: u16) -> Bool {
+  (@origin == :seen_again) == (@parents.is_empty() and @source is none and @damage.lasting > 0)
+    and (@origin != :seen_again or (@oldest.year == year and @oldest.number == @number))
+    and (@origin != :first_seen or @damage.lasting == 0)
+}
+
 // A patch of the survey before that has no child. `healthy` of its cells are now known to be so,
 // and it's the source of the patches in `moved_to`.
 pub data Ended { number: u32, area: Int, healthy: Int, moved_to: List<u32> = [] }
@@ -71,11 +79,38 @@ pub spec fn Year.measures(self, survey: Survey, before: read Survey?) -> Bool {
 
 // The total and each patch count as lasting their cells that `past` last saw as damaged.
 pub spec fn Year.looks_back(self, survey: Survey, past: [Survey]) -> Bool {
+  opaque
+
   @total.lasting == spread.count_lasting(survey.damaged, past, cell_limit)
     and @patches.size == survey.patches.size
     and every at, patch in survey.patches {
       @patches[at].damage.lasting == spread.count_lasting(patch.cells, past, cell_limit)
     }
+}
+
+spec fn Year.counts_as_lasting(self, survey: Survey, lasting: Cells) -> Bool {
+  @total.lasting == survey.damaged.count_shared(lasting)
+    and @patches.size == survey.patches.size
+    and every at, patch in survey.patches {
+      @patches[at].damage.lasting == patch.cells.count_shared(lasting)
+    }
+}
+
+proof fn shared_cells_look_back(year: Year, survey: Survey, lasting: Cells, past: [Survey]) {
+  require sightings.are_lasting(lasting, survey, past), year.counts_as_lasting(survey, lasting)
+  claim year.looks_back(survey, past)
+
+  spread.shared_cells_are_lasting(survey.damaged, lasting, past, cell_limit)
+  prove every patch in survey.patches {
+    patch.cells.count_shared(lasting) == spread.count_lasting(patch.cells, past, cell_limit)
+  } by {
+    spread.shared_cells_are_lasting(patch.cells, lasting, past, cell_limit)
+  }
+}
+
+// A cell that was counted as both new and lasting could leave a negative number undated.
+spec fn Year.has_no_negative_count(self) -> Bool {
+  @total.undated >= 0 and every patch in @patches { patch.damage.undated >= 0 }
 }
 
 // The entry names just those patches from `before` that share a cell with `patch`, and says how
@@ -180,27 +215,27 @@ pub fn follow(series: [Survey], reach: Reach? = none) -> List<Year> {
   // Its lasting cells come from all the surveys before it.
   claim every at, survey in series { result[at].looks_back(survey, series[..at]) }
 
-  // No cell is counted as both new and lasting.
+  claim every year in result { year.has_no_negative_count() }
   claim every year in result {
-    year.total.undated >= 0 and every patch in year.patches { patch.damage.undated >= 0 }
+    every patch in year.patches { patch.is_seen_again_if_lasting(year.year) }
   }
 
   claim every year in result {
     every patch in year.patches { patch.is_outbreak_only_if_new() and patch.origin_fits() }
   }
 
-  var years = List<Year>(), seen = Sightings()
+  lasting = sightings.lasting_cells(series)
+  var years = List<Year>()
   for at, survey in series {
     invariant years.size == at
 
     year = if at == 0 {
-      describe(survey, none, Cells(), [], reach)
+      describe(survey, none, lasting[at], [], reach)
     } else {
-      seen.add(series[at - 1])
-      lasting = seen.last_seen_damaged(survey.damaged)
-      describe(survey, series[at - 1], lasting, years[at - 1].patches, reach)
+      describe(survey, series[at - 1], lasting[at], years[at - 1].patches, reach)
     }
 
+    proof shared_cells_look_back(year, survey, lasting[at], series[..at])
     years.push(year)
   }
 
@@ -216,7 +251,10 @@ fn describe(
   reach: Reach?,
 ) -> Year {
   proved require are_entries_for(earlier, patches_of(before))
+  proved require if before is some(last) { not lasting.meets(last.healthy) }
   claim result.measures(survey, before)
+  claim result.counts_as_lasting(survey, lasting) and result.has_no_negative_count()
+  claim every patch in result.patches { patch.is_seen_again_if_lasting(survey.year) }
   claim result.has_parents(survey, patches_of(before))
   claim result.follows_fronts(survey, before, reach)
   claim every patch in result.patches { patch.is_outbreak_only_if_new() and patch.origin_fits() }
@@ -264,6 +302,7 @@ fn entry(
 ) -> PatchEntry {
   proved require index < survey.patches.size and index < family.parents.size
   proved require are_entries_for(earlier, patches_of(before))
+  proved require if before is some(last) { not lasting.meets(last.healthy) }
   proved require ancestry.are_parents(
     family.parents[index],
     patches_of(before),
@@ -280,6 +319,9 @@ fn entry(
   claim result.fits_surroundings(survey.patches[index], before, reach)
   claim result.number == survey.patches[index].number
   claim result.damage.measures(survey.patches[index].cells, survey.year, before)
+  claim result.damage.lasting == survey.patches[index].cells.count_shared(lasting)
+  claim result.damage.undated >= 0
+  claim result.is_seen_again_if_lasting(survey.year)
   claim result.is_outbreak_only_if_new() and result.origin_fits()
 
   patch = survey.patches[index]

@@ -1,12 +1,14 @@
-// Joins the modules' claims, to state the rules on area and new damage by the files' records alone.
-// Nothing here runs.
+// Joins the modules' claims, to state the rules on area, new damage and lasting damage by the
+// files' records alone. Nothing here runs.
 
 import ./cells { Cells, Coordinate, cell_at, cell_limit, count_covered, count_in_both, row_length }
 import ./distance { Reach }
 import ./format { Record, SurveyFile }
 import ./history
 import ./regions { holds }
-import ./surveys { Survey, of_kind, shows_healthy, shows_surveyed }
+import ./sightings
+import ./spread
+import ./surveys { Survey, of_kind, shows_damaged, shows_healthy, shows_surveyed }
 
 // These three count a record's cells before `end`, one at a time.
 spec fn area(record: Record, end: Int) -> Int {
@@ -105,5 +107,71 @@ proof fn cells_give_area_healthy(
 
   if end > 0 {
     cells_give_area_healthy(filled, record, healthy, last, end - 1)
+  }
+}
+
+// One of the files shows the cell as damaged, and none after it shows it as healthy.
+spec fn last_shown_damaged(past: [SurveyFile], x: Int, y: Int) -> Bool {
+  last = past.last() else return false
+  shows_damaged(last, x, y)
+    or (not shows_healthy(last, x, y) and last_shown_damaged(past[..past.size - 1], x, y))
+}
+
+spec fn area_lasting(record: Record, past: [SurveyFile], end: Int) -> Int {
+  if end <= 0 { return 0 }
+  (x, y) = ((end - 1) % row_length, (end - 1) / row_length)
+  area_lasting(record, past, end - 1) + Int(holds(record, x, y) and last_shown_damaged(past, x, y))
+}
+
+// A patch's lasting cells are those that were damaged when an earlier file last showed them.
+pub proof fn lasting_follows_from_records(
+  files: [SurveyFile],
+  series: [Survey],
+  reach: Reach?,
+  at: Size,
+  index: Size,
+) {
+  require series.size == files.size, every i, file in files { series[i].is_read_from(file) }
+  require every i in 1..series.size { series[i - 1].year < series[i].year }
+  require at < files.size, index < of_kind(files[at].records, :patch).size
+
+  spec record = of_kind(files[at].records, :patch)[index]
+  claim if history.follow(series, reach) returns years {
+    years[at].patches[index].damage.lasting == area_lasting(record, files[..at], cell_limit)
+  }
+
+  prove series[at].is_read_from(files[at])
+  prove index < series[at].patches.size
+  spec filled = series[at].patches[index].cells
+  cells_give_area_lasting(filled, record, series[..at], files[..at], cell_limit)
+}
+
+proof fn cells_give_area_lasting(
+  filled: Cells,
+  record: Record,
+  past: [Survey],
+  files: [SurveyFile],
+  end: Int,
+) {
+  require every x: Coordinate, y: Coordinate { filled.has(cell_at(x, y)) == holds(record, x, y) }
+  require past.size == files.size, every i, file in files { past[i].is_read_from(file) }
+  require end <= cell_limit
+  claim spread.count_lasting(filled, past, end) == area_lasting(record, files, end)
+  decreases end
+
+  if end > 0 {
+    files_give_sightings(past, files, (end - 1) % row_length, (end - 1) / row_length)
+    cells_give_area_lasting(filled, record, past, files, end - 1)
+  }
+}
+
+proof fn files_give_sightings(past: [Survey], files: [SurveyFile], x: Coordinate, y: Coordinate) {
+  require past.size == files.size, every i, file in files { past[i].is_read_from(file) }
+  claim sightings.was_damaged(past, cell_at(x, y)) == last_shown_damaged(files, x, y)
+  decreases past.size
+
+  if past.size > 0 {
+    prove past[past.size - 1].is_read_from(files[past.size - 1])
+    files_give_sightings(past[..past.size - 1], files[..past.size - 1], x, y)
   }
 }

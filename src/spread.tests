@@ -1,23 +1,20 @@
 import ./helpers { block, outline, patch, rectangle, survey_file }
 import ./format
-import ./sightings { Sightings }
 
 fn survey(year: u16, records: [List<u8>]) -> Survey {
   Survey(format.parse(survey_file(year, records)))
 }
-
-// A strip of ten cells, from x = 0.
-fn strip() -> Cells { survey(0, [patch(1, [rectangle(0, 0, 10, 1)])]).damaged }
 
 // Six cells of the strip were surveyed, and two of those were damaged.
 fn earlier(year: u16) -> Survey {
   survey(year, [block(1, [rectangle(0, 0, 6, 1)]), patch(1, [rectangle(0, 0, 2, 1)])])
 }
 
+// The strip is ten cells, from x = 0.
 fn measure_strip(year: u16, before: read Survey?) -> Damage {
-  var seen = Sightings()
-  if before is some(last) { seen.add(last) }
-  measure(strip(), year, before, seen.last_seen_damaged(strip()))
+  now = survey(year, [patch(1, [rectangle(0, 0, 10, 1)])])
+  lasting = if before is some(last) { sightings.lasting_cells([last, now])[1] } else { Cells() }
+  measure(now.damaged, year, before, lasting)
 }
 
 test "only ground that was surveyed and healthy is newly damaged" {
