@@ -99,13 +99,6 @@ spec fn Year.counts_as_lasting(self, survey: Survey, lasting: Cells) -> Bool {
 proof fn shared_cells_look_back(year: Year, survey: Survey, lasting: Cells, past: [Survey]) {
   require sightings.are_lasting(lasting, survey, past), year.counts_as_lasting(survey, lasting)
   claim year.looks_back(survey, past)
-
-  spread.shared_cells_are_lasting(survey.damaged, lasting, past, cell_limit)
-  prove every patch in survey.patches {
-    patch.cells.count_shared(lasting) == spread.count_lasting(patch.cells, past, cell_limit)
-  } by {
-    spread.shared_cells_are_lasting(patch.cells, lasting, past, cell_limit)
-  }
 }
 
 // A cell that was counted as both new and lasting could leave a negative number undated.

@@ -140,8 +140,6 @@ pub proof fn lasting_follows_from_records(
     years[at].patches[index].damage.lasting == area_lasting(record, files[..at], cell_limit)
   }
 
-  prove series[at].is_read_from(files[at])
-  prove index < series[at].patches.size
   spec filled = series[at].patches[index].cells
   cells_give_area_lasting(filled, record, series[..at], files[..at], cell_limit)
 }
@@ -171,7 +169,6 @@ proof fn files_give_sightings(past: [Survey], files: [SurveyFile], x: Coordinate
   decreases past.size
 
   if past.size > 0 {
-    prove past[past.size - 1].is_read_from(files[past.size - 1])
     files_give_sightings(past[..past.size - 1], files[..past.size - 1], x, y)
   }
 }

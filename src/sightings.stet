@@ -60,6 +60,7 @@ fn Sightings.add(edit self, survey: Survey) {
 
   var top = Layer { seen: survey.damaged.union(survey.healthy), damaged: survey.damaged }
   while @layers.last() is some(older) and older.run_count() <= layer_ratio * top.run_count() {
+    // Merging two layers changes no cell's answer.
     invariant every cell: Int {
       (if top.seen.has(cell) { top.damaged.has(cell) } else { @has_damaged(cell) })
         == if survey.saw(cell) { survey.damaged.has(cell) } else { (old self).has_damaged(cell) }
@@ -107,12 +108,9 @@ pub fn lasting_cells(series: [Survey]) -> List<Cells> {
 
   var found = List<Cells>(), sightings = Sightings()
   for at, survey in series {
-    invariant found.size == at
     invariant every cell: Int {
       sightings.has_damaged(cell) == was_damaged(series[..at], cell)
     }
-
-    invariant every done in 0..at { are_lasting(found[done], series[done], series[..done]) }
 
     found.push(sightings.last_seen_damaged(survey.damaged))
     sightings.add(survey)

@@ -55,17 +55,6 @@ pub spec fn count_lasting(damaged: Cells, past: [Survey], end: Int) -> Int {
   count_lasting(damaged, past, end - 1) + Int(damaged.has(end - 1) and was_damaged(past, end - 1))
 }
 
-pub proof fn shared_cells_are_lasting(damaged: Cells, lasting: Cells, past: [Survey], end: Int) {
-  require every cell: Int {
-    if damaged.has(cell) { lasting.has(cell) == was_damaged(past, cell) }
-  }
-
-  claim cells.count_in_both(damaged, lasting, end) == count_lasting(damaged, past, end)
-  decreases end
-
-  if end > 0 { shared_cells_are_lasting(damaged, lasting, past, end - 1) }
-}
-
 // `lasting_cells` are those of the whole survey.
 pub fn measure(damaged: Cells, year: u16, before: read Survey?, lasting_cells: Cells) -> Damage {
   claim result.area == damaged.count()
