@@ -25,10 +25,36 @@ order. This one ends:
     2023 #4 has no descendant. Cells found healthy: 1 of 1
     The old reader and writer agree.
 
-A damaged cell is *new* if it was surveyed and healthy last year, *lasting* if it was damaged in the
-survey before, and otherwise *undated*. `ancestry` lists a patch's parents in the survey before, and
+A damaged cell is *new* if it was surveyed and healthy last year, *lasting* if it was damaged when it
+was last seen, and otherwise *undated*. `ancestry` lists a patch's parents in the survey before, and
 `since` names its earliest ancestor. `islands` counts the patch's holes that hold ground which was
 surveyed and is healthy, and gives the area of that ground.
+
+## Looking back past a cloud
+A survey *saw* a cell if it shows it as damaged or as healthy. It didn't see other ground, whether
+that's outside its blocks or in doubt. Where the survey before didn't see a cell that's damaged now,
+`report` goes back to the latest earlier survey that did, however long ago. It always does this, cell
+by cell, in each patch's row and in the `Damaged:` line.
+
+| When it was last seen, the cell was | It's counted as |
+|-|-|
+| damaged, in any year | lasting |
+| healthy, last year | new |
+| healthy, before last year | undated |
+| (no earlier survey saw it) | undated |
+
+**Looking back never makes a cell new,** since the beetles may have come while the ground was hidden.
+
+A patch that would read `first seen`, but has some lasting cells, reads `seen again`. If one row was
+mapped as `111.?` in 2022, `.????` in 2023 and `11111` in 2024, the report ends:
+
+    Survey 2024, compared with 2023
+    Damaged: 5 cells (1 new, 2 lasting, 2 undated)
+    patch  area  new  lasting  undated  islands  since    ancestry
+       #1     5    1        2        2  0        2024 #1  seen again
+    The old reader and writer agree.
+
+Its `since` is still itself, because parents and sources come from the survey before alone.
 
 ## Following a moving front
 This year's patch often lies beside last year's and shares no cell with it. `--reach N` looks up to N
@@ -89,17 +115,24 @@ record whose outlines cross every row and span the grid's width adds about three
 Three surveys of 100,000 small patches take about 5 seconds, or 7 to 10 with a reach of 20, or 20 to
 30 with a reach of 200.
 
+A series of 150 cloudy surveys of 1,600 patches each takes about 3 seconds, as do 65,536 surveys of
+one patch. Looking back costs most when each survey covers ground that no other does.
+
 ## What's proved
 These hold for any records, once a file's bytes have been parsed into them. They're about runs that
-finish, with any reach or none, and don't rule out a panic. src/rules.stet states the first two by the
-records alone.
+finish, with any reach or none, and don't rule out a panic. src/rules.stet states a patch's area, new
+cells and lasting cells by the records alone.
 - **Area.** A patch's cells are exactly those inside an odd number of its outlines, so an island's
   are excluded. Each patch record gets its own figures, and its area is the count of those cells. A
   survey's total counts each damaged cell once.
 - **New damage.** A cell is counted as new exactly when it's damaged now, the survey before is from
   the previous year, and in that file the cell lay in a surveyed block, in no patch, and outside the
-  ground that's in doubt. It's counted as lasting exactly when it was damaged in the survey before
-  too, and the rest are undated. A patch is only called a new outbreak if all of it is new.
+  ground that's in doubt. A patch is only called a new outbreak if all of it is new.
+- **Lasting damage.** A damaged cell is counted as lasting exactly when the latest earlier survey that
+  saw it found it damaged. The cells that are neither new nor lasting are undated, so the three add
+  up to the area, for each patch and each survey.
+- **Seen again.** A patch is called that exactly when it has a lasting cell, and no parent or source.
+  Its `since` is then itself. No patch with a lasting cell is called first seen.
 - **Bad outlines.** An outline is flagged exactly when it fails to close or leaves the grid, and then
   its patch or block has no cells. The ground in doubt is exactly the rectangles that reach one cell
   beyond each of such a patch's outlines. A sound patch puts none in doubt.
