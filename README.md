@@ -119,12 +119,17 @@ A series of 150 cloudy surveys of 1,600 patches each takes about 3 seconds, as d
 one patch. Looking back costs most when each survey covers ground that no other does.
 
 ## What's proved
-These hold for any records, once a file's bytes have been parsed into them. They're about runs that
-finish, with any reach or none, and don't rule out a panic. src/rules.stet states a patch's area, new
-cells and lasting cells by the records alone.
+These rules hold for any survey records, with any reach or none. They're about runs that finish, and
+don't rule out a panic.
+
+Only the last rule is proved of what's printed. The others are proved of the calculation behind the
+report (`history.follow`). Turning a file's bytes into records, accepting every good file, handing
+the surveys and the reach to that calculation, and putting its answers into words are only tested.
 - **Area.** A patch's cells are exactly those inside an odd number of its outlines, so an island's
-  are excluded. Each patch record gets its own figures, and its area is the count of those cells. A
-  survey's total counts each damaged cell once.
+  are excluded. Its area is the count of those cells. A survey's total counts each damaged cell once.
+- **Bad outlines.** A patch or block is left out, and has no cells, exactly when one of its outlines
+  fails to close or leaves the grid. A patch that's left out puts ground *in doubt*: the rectangle
+  around each of its outlines, and one cell beyond. No other ground is in doubt.
 - **New damage.** A cell is counted as new exactly when it's damaged now, the survey before is from
   the previous year, and in that file the cell lay in a surveyed block, in no patch, and outside the
   ground that's in doubt. A patch is only called a new outbreak if all of it is new.
@@ -133,28 +138,22 @@ cells and lasting cells by the records alone.
   up to the area, for each patch and each survey.
 - **Seen again.** A patch is called that exactly when it has a lasting cell, and no parent or source.
   Its `since` is then itself. No patch with a lasting cell is called first seen.
-- **Bad outlines.** An outline is flagged exactly when it fails to close or leaves the grid, and then
-  its patch or block has no cells. The ground in doubt is exactly the rectangles that reach one cell
-  beyond each of such a patch's outlines. A sound patch puts none in doubt.
-- **Open outlines are reported.** Unless `report` stops at a file that it can't use or output that it
-  can't write, it reads every file, and what it prints names each open outline by its record, place
-  and start, and says that it doesn't close. If there is one, the exit code isn't 0.
 - **Parents.** A patch's parents are exactly the patches of the survey before that share a cell with
-  it, each with the count of those cells. No two patches in a survey have the same number. A
-  patch is called merged exactly when it lists several parents, and only called spread if some of it
-  is new.
+  it, each with the count of those cells. A file that gives two patches the same number is refused.
+  A patch is called "merged" or "split and merged" exactly when it lists several parents, and is only
+  said to have spread if some of it is new.
 - **Sources.** With a reach, a patch with no parent has a source exactly when a patch of the survey
-  before is within reach. None is nearer than the source, or as near with a lower number, and its
-  distance is exact. No other patch has a source, and just those with one are called near.
+  before is within reach. The source is the nearest one by exact distance, with a tie going to the
+  lower number. No other patch has a source, and just those with one are called near.
 - **Outbreaks.** With a reach, a patch that's all new, with no parent and no source, is called a new
   outbreak if every cell of the grid within reach was surveyed and healthy last year, and otherwise
-  "source unknown". No other patch is called either.
+  "source unknown". No other patch is called either. Without a reach, none is "source unknown".
 - **Counts within reach.** The cells at risk, and the new cells within reach, are counted exactly.
-  Without a reach there's neither count, and no source is called unknown.
-
-The proofs about figures, parents, sources and outbreaks end at the history that `history.follow`
-works out from a series of surveys. Handing it the surveys and the reach, and putting its answer into
-words, is only tested.
+  Without a reach there's neither count.
+- **Open outlines are reported.** Unless `report` stops at a file that it can't use or output that it
+  can't write, it reads every file, and what it prints names each open outline by its record, place
+  and start, and says that it doesn't close. If there is one, the exit code isn't 0. Listing it under
+  the right year is only tested, as is reporting a closed outline that leaves the grid.
 
 ## What's checked on every run
 - The old reader fills the same cells, and the old writer's outlines of them read back unchanged.
@@ -167,7 +166,7 @@ and shuffled records, against each edge of the grid. The whole command is run on
 Each is tried without a reach and with five. That covers:
 - Parsing a file's bytes into records.
 - Counting islands, naming the earliest ancestor, telling whether a parent split, listing no parent
-  twice, and listing the patches that have no descendant.
+  twice, and listing the patches that have no descendant, with their `Cells found healthy`.
 - A source's direction, taking its `since`, listing where it moved on to, and that a reach changes no
   island, split or problem.
 - Finding and wording the problems other than open outlines, and listing no problem that isn't there.
