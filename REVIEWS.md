@@ -54,3 +54,60 @@ Each of these follows README.md or NOTES.md as written, but could mislead or hin
 - A patch as large as the grid for two years, with a reach of 200 (7 s); 40 cloudy surveys of 19,600
   patches, with a reach of 20 (35 s); 499 nested rings (1 s); a speckled map of 10,000 by 10,000
   (8 s); and a chequerboard of 6,000 by 6,000 (30 s and 3 GB).
+
+## 2027-01-08, second review, at 3504430
+The code is the same, so the bug above is still open. I looked where that review didn't, and found one
+more bug, also about speed. No input gave a wrong figure, a panic or lost data.
+
+### Bug: `report --reach 200` takes minutes on a heavily damaged forest
+Each input is three sound surveys, from 2022 to 2024, of 5 or 6 MB each. The reach is allowed, and the
+same files take 9 seconds without it, so the right answer is a report in seconds. Each run did finish,
+with exit code 0. Times are from `stet release`, with nothing else running.
+
+| Input | No reach | `--reach 20` | `--reach 200` |
+|-|-|-|-|
+| Squares | 9 s | 37 s, and 2.2 GB | **220 s** |
+| Speckle | 9 s | 20 s | **116 s** |
+
+**Squares.** Survey k, from 0 to 2, has one block of 40,100 by 25,100 cells at (0, 0). Patch i, from 0
+to 99,999, is 30 by 30, with its north-west corner at (100 × (i mod 400) + 33k, 100 × (i div 400)).
+
+**Speckle.** Each survey is a text map of 3,000 by 3,000, put through `trace`. Each cell is `1` with a
+chance of 0.3, drawn afresh each year, and otherwise `.`. That's one patch on 0.2% of the grid, and the
+answer is just that every healthy cell is at risk.
+
+README.md gives 20 to 30 seconds for "three surveys of 100,000 small patches" at this reach. It doesn't
+say how small, or warn that larger or speckled patches take minutes.
+
+### For the owner to decide
+These follow the documents as written, and go on from the list above.
+
+6. **An outline that's stored twice erases its ground, with no warning.** All of a 100 by 100 block is
+   surveyed. In 2022, patch 1 has a 10 by 10 outline at (10, 10) twice, and a 2 by 2 one at (30, 10).
+   Its area is 4, there's no problem line, and the exit code is 0. If the large square is a patch of
+   its own in 2023, it's a `new outbreak` of 100 new cells. Should a repeated outline be a problem?
+7. **A patch that encloses no cells puts no ground in doubt.** That square is mapped in 2022 and 2024,
+   but in 2023 its outline has no steps. That's listed as a problem, yet 2023 says `Cells found
+   healthy: 100 of 100`, and 2024 says `new outbreak`, even with a reach. A *block* that encloses no
+   cells isn't listed at all, though next year's damage there is all undated.
+8. **A strip of cloud makes a split, and then a merge.** The square never changes, but columns 14 and
+   15 aren't surveyed in 2023, so it's mapped as two patches. Both read `split from #1`, and in 2024
+   it's `merged from #1 (40 shared), #2 (40 shared)`. Nothing says that the gap was never seen.
+9. **A hidden patch is said to have "moved on".** The square is wholly hidden in 2023, and a new cell
+   is found at (21, 10). With `--reach 2`, the report says `2022 #1 moved on to #1. Cells found
+   healthy: 0 of 100`. Only that 0 hints that the old patch may still be there.
+10. **README.md leaves out two ways to stop.** A copy of the program won't start without the folder
+    `beetle.foreign`, though its message says what to do. And if the C code's process is killed
+    during a run, `report` panics with exit code 101, which isn't in the table, and prints no report.
+
+### What I tried that held up
+- 600 random series of up to 40 surveys on 420 by 420 cells, against a new Python model, comparing
+  every line's words and the exit code. About half had a reach of 199 or 200. They lay in the grid's
+  corners, edges and middle, with years near 0 and 65,535, and patch numbers up to 4,294,967,295.
+- 150 records up to the grid's full width, which the old reader fills in several bands.
+- A patch with a million islands (3 s); 100,000 patches that merge into one and split again (7 s);
+  two surveys of 100,000 open outlines (2 s); and two of 360,000 blocks (84 MB, 30 s and 2.9 GB).
+- A survey replaced and rewritten during 300 runs. Each run refused it or gave one version's total.
+- Odd spellings and places of `--reach`; maps with a lone CR, tabs, spaces or bytes that aren't UTF-8;
+  closed standard streams, an empty environment, and the program run through a link.
+- README.md's build command and its two reports of examples/, in a fresh clone.
