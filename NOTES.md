@@ -1,13 +1,9 @@
 # Notes
 
-## Open questions
-- Should a damaged cell be called new if it was healthy when last seen, but hidden last year? "Look
-  back past a cloud" says to date it by what the earlier survey found, which could mean new. But
-  SPEC.md says that ground that wasn't surveyed last year never is (rule 2), so it stays undated.
-
 ## Rules that always hold
 1. A patch's area is its exact count of cells, with healthy islands excluded.
-2. Ground that wasn't surveyed last year is never called newly damaged.
+2. Ground that wasn't surveyed last year is never called newly damaged. So a cell that was healthy
+   when last seen, but hidden last year, is undated.
 3. Ground that was surveyed and healthy last year, and is damaged now, is always called newly damaged.
 4. An outline that fails to close is reported, and contributes no area.
 5. A patch's parents are exactly those patches of the survey before that share a cell with it.
