@@ -97,17 +97,21 @@ fn compose(series: [Survey], disagreements: Map<u16, List<Text>>, reach: Reach?)
 }
 
 fn report_on(files: [cli.File], reach: Reach?) -> u8 {
-  // The report names each open outline in each file, and then the exit code isn't 0.
+  // The report names each open or repeated outline in each file, and then the exit code isn't 0.
   claim if succeeds { print returned _ }
   claim before print(text) {
     every io.read(_, _) returned contents {
-      format.parse(contents) returns parsed and report.names_open_outlines(text, parsed)
+      format.parse(contents) returns parsed
+        and report.names_open_outlines(text, parsed)
+        and report.names_repeats(text, parsed)
     }
   }
 
   claim if succeeds and result == 0 {
     every io.read(_, _) returned contents {
-      format.parse(contents) returns parsed and report.all_outlines_close(parsed)
+      format.parse(contents) returns parsed
+        and report.all_outlines_close(parsed)
+        and report.has_no_repeats(parsed)
     }
   }
 

@@ -25,8 +25,23 @@ pub spec fn holds(record: Record, x: Int, y: Int) -> Bool {
   is_sound(record) and encloses(record.outlines, x, y)
 }
 
+// The outline at `index` has the same start and steps as the one at `first`, and none before that.
+pub spec fn is_repeat(record: Record, index: Int, first: Int) -> Bool {
+  0 <= first < index < record.outlines.size
+    and record.outlines[first] == record.outlines[index]
+    and every earlier in 0..first { record.outlines[earlier] != record.outlines[index] }
+}
+
+// A sound record puts in doubt what's near its repeated outlines, and a patch that's left out
+// what's near any of its own.
 pub spec fn puts_in_doubt(record: Record, x: Int, y: Int) -> Bool {
-  not is_sound(record) and any outline in record.outlines { outline.is_near(x, y) }
+  if is_sound(record) {
+    any index, outline in record.outlines {
+      outline.is_near(x, y) and any first in 0..index { is_repeat(record, index, first) }
+    }
+  } else {
+    record.kind == :patch and any outline in record.outlines { outline.is_near(x, y) }
+  }
 }
 
 pub spec fn BadOutline.is_true_of(self, record: Record) -> Bool {
@@ -63,7 +78,6 @@ pub fn Region.new(record: Record) -> Region {
     }
   }
 
-  // A sound record puts no ground in doubt. Any other puts in doubt what's near its outlines.
   claim every x: Coordinate, y: Coordinate {
     result.doubtful.has(cell_at(x, y)) == puts_in_doubt(record, x, y)
   }

@@ -50,6 +50,40 @@ pub spec fn all_outlines_close(file: SurveyFile) -> Bool {
   }
 }
 
+// The words that tell a reader that the outline at `index` repeats the one at `first`.
+spec fn repeat_notice(kind: Kind, number: Int, index: Int, x: Int, y: Int, first: Int) -> [u8] {
+  opaque
+
+  "{kind.name} {number}: outline {index + 1}, from ({x}, {y}), repeats outline {first + 1}"
+}
+
+pub spec fn names_repeats(text: [u8], file: SurveyFile) -> Bool {
+  opaque
+
+  every record in file.records {
+    every index, outline in record.outlines {
+      every first in 0..index {
+        if regions.is_sound(record) and regions.is_repeat(record, index, first) {
+          text.contains(
+            repeat_notice(record.kind, record.number, index, outline.x, outline.y, first)
+          )
+        }
+      }
+    }
+  }
+}
+
+// This passes over the records that are left out.
+pub spec fn has_no_repeats(file: SurveyFile) -> Bool {
+  opaque
+
+  every record in file.records {
+    every index: Int, first: Int {
+      not (regions.is_sound(record) and regions.is_repeat(record, index, first))
+    }
+  }
+}
+
 // What's wrong with a survey that could still be read.
 pub fn problems(survey: Survey) -> List<Text> {
   claim lists_open_outlines(result, survey)

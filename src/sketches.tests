@@ -1,6 +1,6 @@
 // Writes random survey files that the old writer never would, and compares what's read from them
-// with the plain model. They have open and stray outlines, overlapping patches, any number of
-// blocks and records in any order, and may lie against any edge of the grid.
+// with the plain model. They have open, stray and repeated outlines, overlapping patches, any
+// number of blocks and records in any order, and may lie against any edge of the grid.
 import random
 import ./ancestry { Origin }
 import ./distance { Reach }
@@ -73,6 +73,15 @@ fn draw_walk(edit rng: random.Rng, corner: Point, is_wide: Bool) -> Walk {
   walk_through(stops)
 }
 
+// Stores some walks again, anywhere in the record. One that's stored backwards may be no repeat.
+fn add_copies(edit rng: random.Rng, edit walks: List<Walk>) {
+  while not walks.is_empty() and rng.below(3) == 0 {
+    var again = walks[rng.below(walks.size)]
+    if rng.below(4) == 0 { again.points.reverse() }
+    walks.insert(rng.below(walks.size + 1), again)
+  }
+}
+
 fn draw(edit rng: random.Rng, year: u16, corner: Point) -> Sketch {
   var figures = List<Figure>()
   for is_patch in [false, true] {
@@ -92,7 +101,11 @@ pub fn draw_series(seed: u32) -> List<Sketch> {
   var rng = random.new(seed)
   places = [0, 500, last_point - side]
   corner = Point { x: places[rng.below(3)], y: places[rng.below(3)] }
-  [u16(2020), 2021, 2022, 2024].map(year => draw(edit rng, year, corner))
+  var series = [u16(2020), 2021, 2022, 2024].map(year => draw(edit rng, year, corner))
+
+  // A repeat puts most of the square in doubt, so only one survey has them.
+  for edit figure in series[rng.below(4)].figures { add_copies(edit rng, edit figure.walks) }
+  series
 }
 
 fn Walk.bytes(self) -> List<u8> {
@@ -153,8 +166,10 @@ fn Figure.holds(self, cell: Point) -> Bool {
   not @is_left_out() and @walks.sum(walk => walk.passes_above(cell)) % 2 == 1
 }
 
-fn Figure.may_hold(self, cell: Point) -> Bool {
-  @holds(cell) or (@is_left_out() and @walks.any(walk => walk.is_near(cell)))
+fn Figure.puts_in_doubt(self, cell: Point) -> Bool {
+  near = @walks.filter(walk => walk.is_near(cell))
+  if @is_left_out() { return @is_patch and not near.is_empty() }
+  near.any(walk => @walks.count(other => other == walk) > 1)
 }
 
 fn Sketch.cell(self, at: Int) -> Point {
@@ -169,7 +184,9 @@ pub fn Sketch.plain(self) -> PlainSurvey {
   blocks = @figures.filter(figure => not figure.is_patch)
   patches = @figures.filter(figure => figure.is_patch)
   healthy = cells_where(at => {
-    blocks.any(each => each.holds(@cell(at))) and not patches.any(each => each.may_hold(@cell(at)))
+    blocks.any(each => each.holds(@cell(at)))
+      and not patches.any(each => each.holds(@cell(at)))
+      and not @figures.any(each => each.puts_in_doubt(@cell(at)))
   })
 
   PlainSurvey {
@@ -187,6 +204,10 @@ pub fn Sketch.problems(self) -> List<Text> {
     name = if figure.is_patch { "patch {figure.number}" } else { "block {figure.number}" }
     for at, walk in figure.walks {
       if walk.fault() is some(fault) { found.push("{name} is left out: outline {at + 1}, {fault}") }
+      if not figure.is_left_out() and figure.walks[..at].find(walk) is some(first) {
+        from = "from ({walk.points[0].x}, {walk.points[0].y})"
+        found.push("{name}: outline {at + 1}, {from}, repeats outline {first + 1}")
+      }
     }
 
     if figure.is_patch and not figure.is_left_out() and @plain_patch(figure).cells.is_empty() {
@@ -224,9 +245,8 @@ test "each problem is listed once, and none is made up" (seed: u32) {
 test "the sketches have every kind of problem and origin, and islands by the far edges" {
   series = List.filled_by(100, seed => draw_series(u32(seed)))
   problems = series.flat_map(sketches => sketches[0].problems())
-  for words in ["doesn't close", "leaves the grid", "encloses no cells", "overlap", "block"] {
-    expect problems.any(problem => problem.contains(words))
-  }
+  kinds = ["doesn't close", "leaves the grid", "repeats", "encloses no cells", "overlap", "block"]
+  for words in kinds { expect problems.any(problem => problem.contains(words)) }
 
   var origins = Set<Origin>(), far_islands = 0
   for sketches in series {

@@ -51,6 +51,7 @@ pub spec fn shows_damaged(file: SurveyFile, x: Int, y: Int) -> Bool {
 pub spec fn shows_healthy(file: SurveyFile, x: Int, y: Int) -> Bool {
   shows_surveyed(file, x, y)
     and not shows_damaged(file, x, y)
+    and not (any record in of_kind(file.records, :block) { regions.puts_in_doubt(record, x, y) })
     and not any record in of_kind(file.records, :patch) { regions.puts_in_doubt(record, x, y) }
 }
 
