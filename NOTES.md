@@ -19,11 +19,15 @@
     it, however long ago. A survey saw the cells that it shows as damaged or as healthy.
 11. A cell that the survey before saw is dated by that survey alone.
 12. New, lasting and undated cells add up to the area, for each patch and each survey.
+13. A repeated outline is always reported, unless its record is left out, and the ground that it puts
+    in doubt is never called healthy.
 
 ## Other rules
 - The old C code defines the file format, in legacy/outline.h.
 - If any one of a patch's outlines is bad, the whole patch is left out. The rectangle around each of
   its outlines, and one cell beyond, is in doubt, which counts as not surveyed.
+- Ground that a repeat puts in doubt isn't healthy even if another block covers it. A patch's cells
+  there still count as damaged. An outline with no steps can repeat too.
 - After a missing year, patches are matched with the latest survey before it, but nothing is called new.
 - A patch is whatever one record's outlines enclose, even if it's in several pieces or touches
   another patch. Its number means nothing from one year to the next.

@@ -30,6 +30,17 @@ was last seen, and otherwise *undated*. `ancestry` lists a patch's parents in th
 `since` names its earliest ancestor. `islands` counts the patch's holes that hold ground which was
 surveyed and is healthy, and gives the area of that ground.
 
+## Repeated outlines
+An outline *repeats* an earlier one of its patch or block if it has the same start and steps. Two
+copies cancel each other, so each repeat is listed, and names the first copy:
+
+    Problem: patch 1: outline 2, from (10, 10), repeats outline 1
+
+The record's cells stay as they are, but the rectangle around that outline, and one cell beyond, is
+*in doubt*, so none of it is called healthy. A record that's left out has only its bad outlines listed.
+**Only exact copies are noticed.** One that starts elsewhere or runs the other way still erases its
+ground, with no warning.
+
 ## Looking back past a cloud
 A survey *saw* a cell if it shows it as damaged or as healthy. It didn't see other ground, whether
 that's outside its blocks or in doubt. Where the survey before didn't see a cell that's damaged now,
@@ -95,7 +106,7 @@ cells. So cells that share an edge are 1 apart, and cells that touch at a corner
 | Exit code | Meaning |
 |-|-|
 | 0 | All is well. |
-| 1 | The report lists a problem: an outline that is open or off the grid, an empty patch, or an overlap. |
+| 1 | The report lists a problem: an outline that is open, off the grid or repeated, an empty patch, or an overlap. |
 | 2 | A file or an argument can't be used. Nothing is reported. |
 | 3 | The output couldn't be written. |
 | 4 | The old code disagrees with the new. The report says where, and gives the new reader's figures. |

@@ -131,6 +131,18 @@ fn report_on(files: [cli.File], reach: Reach?) -> u8 {
     report.problems_name_open_outlines(parsed, survey, report.problems(survey), text)
   }
 
+  // They name its repeats too.
+  prove every survey in series { report.lists_all_repeats(report.problems(survey), survey) }
+  prove every survey in series {
+    every parsed: format.SurveyFile {
+      if survey.is_read_from(parsed) {
+        report.names_repeats(text, parsed) and (has_problem or report.has_no_repeats(parsed))
+      }
+    }
+  } by {
+    report.problems_name_repeats(parsed, survey, report.problems(survey), text)
+  }
+
   print(text)
   if disagreements.any((_, disputed) => not disputed.is_empty()) { return 4 }
   if has_problem { 1 } else { 0 }

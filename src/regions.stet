@@ -2,17 +2,21 @@
 
 import ./cells { Cells, Coordinate, cell_at }
 import ./format { Record }
-import ./outlines { Fault, encloses }
+import ./outlines { Fault, Outline, encloses }
 
 // `index` is the outline's place in its record, and (x, y) is where it starts.
 pub data BadOutline { index: Size, x: Coordinate, y: Coordinate, fault: Fault }
+
+// An outline that's a copy of an earlier one. `first` is the place of the earliest.
+pub data Repeat { index: Size, x: Coordinate, y: Coordinate, first: Size }
 
 // A patch, or a block of surveyed ground.
 pub type Region {
   pub readonly number: u32,
   pub readonly cells: Cells,
   pub readonly bad_outlines: List<BadOutline>,
-  pub readonly doubtful: Cells,  // Where it may lie, if it was left out.
+  pub readonly repeats: List<Repeat>,  // One that's left out has none.
+  pub readonly doubtful: Cells,        // The ground that its faults put in doubt.
 }
   // A bad outline could be the edge or an island, so the others can't be trusted without it.
   claim @bad_outlines.is_empty() or @cells.runs.is_empty()
@@ -51,6 +55,21 @@ pub spec fn BadOutline.is_true_of(self, record: Record) -> Bool {
     and outline.has_fault(@fault)
 }
 
+spec fn has_each_repeat(repeats: [Repeat], record: Record) -> Bool {
+  every index, outline in record.outlines {
+    every first in 0..index {
+      if is_repeat(record, index, first) {
+        any each in repeats {
+          each.index == index
+            and each.first == first
+            and each.x == outline.x
+            and each.y == outline.y
+        }
+      }
+    }
+  }
+}
+
 // All that a region owes to its record, for the claims about a whole file.
 pub spec fn Region.is_read_from(self, record: Record) -> Bool {
   @number == record.number
@@ -58,6 +77,7 @@ pub spec fn Region.is_read_from(self, record: Record) -> Bool {
     and (every index, outline in record.outlines {
       outline.is_sound() or any bad in @bad_outlines { bad.index == index }
     })
+    and (not is_sound(record) or has_each_repeat(@repeats, record))
     and (every x: Coordinate, y: Coordinate { @cells.has(cell_at(x, y)) == holds(record, x, y) })
     and (every x: Coordinate, y: Coordinate {
       @doubtful.has(cell_at(x, y)) == puts_in_doubt(record, x, y)
@@ -97,11 +117,41 @@ pub fn Region.new(record: Record) -> Region {
 
   number = record.number
   if bad_outlines.is_empty() {
-    return Region { number, cells: outlines.fill(record.outlines), bad_outlines, doubtful: Cells() }
+    repeats = find_repeats(record)
+    doubtful = cells_near(repeats.map(each => record.outlines[each.index]))
+    return Region { number, cells: outlines.fill(record.outlines), bad_outlines, repeats, doubtful }
   }
 
-  doubtful = cells.covered_by(record.outlines.flat_map(outline => outline.surroundings()))
-  Region { number, cells: Cells(), bad_outlines, doubtful }
+  doubtful = if record.kind == :patch { cells_near(record.outlines) } else { Cells() }
+  Region { number, cells: Cells(), bad_outlines, repeats: [], doubtful }
+}
+
+fn find_repeats(record: Record) -> List<Repeat> {
+  claim has_each_repeat(result, record)
+  claim every each in result { is_repeat(record, each.index, each.first) }
+
+  var repeats = List<Repeat>(), first_places = Map<Outline, Size>()
+  for index, outline in record.outlines {
+    invariant every key, place in first_places { place < index and record.outlines[place] == key }
+    invariant every done in 0..index {
+      first_places.get(record.outlines[done]) is some(place) and place <= done
+    }
+
+    first = first_places.get_or_insert(outline, index)
+    if first < index {
+      repeats.push(Repeat { index, x: outline.x, y: outline.y, first })
+    }
+  }
+
+  repeats
+}
+
+fn cells_near(suspects: [Outline]) -> Cells {
+  claim every x: Coordinate, y: Coordinate {
+    result.has(cell_at(x, y)) == any outline in suspects { outline.is_near(x, y) }
+  }
+
+  cells.covered_by(suspects.flat_map(outline => outline.surroundings()))
 }
 
 pub fn Region.is_left_out(self) -> Bool { not @bad_outlines.is_empty() }

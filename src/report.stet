@@ -7,7 +7,7 @@ import ./ancestry
 import ./distance
 import ./format { Kind, Record, SurveyFile }
 import ./history { Ended, PatchEntry, Year }
-import ./regions { BadOutline, Region }
+import ./regions { BadOutline, Region, Repeat }
 import ./sources { Source }
 import ./surveys { Survey }
 
@@ -57,6 +57,21 @@ spec fn repeat_notice(kind: Kind, number: Int, index: Int, x: Int, y: Int, first
   "{kind.name} {number}: outline {index + 1}, from ({x}, {y}), repeats outline {first + 1}"
 }
 
+spec fn lists_repeats(lines: [Text], kind: Kind, region: Region) -> Bool {
+  every each in region.repeats {
+    any line in lines {
+      line.bytes == repeat_notice(kind, region.number, each.index, each.x, each.y, each.first)
+    }
+  }
+}
+
+pub spec fn lists_all_repeats(lines: [Text], survey: Survey) -> Bool {
+  opaque
+
+  (every block in survey.blocks { lists_repeats(lines, :block, block) })
+    and every patch in survey.patches { lists_repeats(lines, :patch, patch) }
+}
+
 pub spec fn names_repeats(text: [u8], file: SurveyFile) -> Bool {
   opaque
 
@@ -87,6 +102,7 @@ pub spec fn has_no_repeats(file: SurveyFile) -> Bool {
 // What's wrong with a survey that could still be read.
 pub fn problems(survey: Survey) -> List<Text> {
   claim lists_open_outlines(result, survey)
+  claim lists_all_repeats(result, survey)
 
   var found = List<Text>()
   for block in survey.blocks { found.append(describe_faults(:block, block)) }
@@ -94,6 +110,8 @@ pub fn problems(survey: Survey) -> List<Text> {
   for at, patch in survey.patches {
     invariant every block in survey.blocks { lists_open(found, :block, block) }
     invariant every done in survey.patches[..at] { lists_open(found, :patch, done) }
+    invariant every block in survey.blocks { lists_repeats(found, :block, block) }
+    invariant every done in survey.patches[..at] { lists_repeats(found, :patch, done) }
 
     found.append(describe_faults(:patch, patch))
     if patch.cells.runs.is_empty() and not patch.is_left_out() {
@@ -112,9 +130,17 @@ pub fn problems(survey: Survey) -> List<Text> {
 }
 
 fn describe_faults(kind: Kind, region: Region) -> List<Text> {
-  claim lists_open(result, kind, region)
+  claim lists_open(result, kind, region) and lists_repeats(result, kind, region)
 
   region.bad_outlines.map(bad => describe_fault(kind, region.number, bad))
+    + region.repeats.map(repeat => describe_repeat(kind, region.number, repeat))
+}
+
+fn describe_repeat(kind: Kind, number: u32, repeat: Repeat) -> Text {
+  claim result.bytes == repeat_notice(kind, number, repeat.index, repeat.x, repeat.y, repeat.first)
+
+  Repeat { index, x, y, first } = repeat
+  "{kind.name} {number}: outline {index + 1}, from ({x}, {y}), repeats outline {first + 1}"
 }
 
 fn describe_fault(kind: Kind, number: u32, bad: BadOutline) -> Text {

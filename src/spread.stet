@@ -3,7 +3,7 @@
 import ./cells { Cells, cell_limit, row_length }
 import ./distance { Reach }
 import ./sightings { was_damaged }
-import ./surveys { Survey, any_holds, any_may_hold }
+import ./surveys { Survey, any_holds, any_doubts }
 
 pub data Damage {
   area: Int,
@@ -21,7 +21,7 @@ pub fn newly_damaged(damaged: Cells, year: u16, before: read Survey?) -> Cells {
         and last.year + 1 == year
         and any_holds(last.blocks, cell)
         and not any_holds(last.patches, cell)
-        and not any_may_hold(last.patches, cell)
+        and not any_doubts(last.patches, cell)
     }
   }
 

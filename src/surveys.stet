@@ -13,12 +13,13 @@ pub type Survey {
 }
   claim every cell: Int { @damaged.has(cell) == any_holds(@patches, cell) }
 
-  // Ground is only known to be healthy if it was surveyed, and no patch could be there.
+  // Ground is only known to be healthy if it was surveyed, is in no patch and isn't in doubt.
   claim every cell: Int {
     @healthy.has(cell)
       == (any_holds(@blocks, cell)
         and not any_holds(@patches, cell)
-        and not any_may_hold(@patches, cell))
+        and not any_doubts(@blocks, cell)
+        and not any_doubts(@patches, cell))
   }
 
 pub spec fn Survey.saw(self, cell: Int) -> Bool { @damaged.has(cell) or @healthy.has(cell) }
@@ -27,7 +28,7 @@ pub spec fn any_holds(regions: [Region], cell: Int) -> Bool {
   any region in regions { region.cells.has(cell) }
 }
 
-pub spec fn any_may_hold(regions: [Region], cell: Int) -> Bool {
+pub spec fn any_doubts(regions: [Region], cell: Int) -> Bool {
   any region in regions { region.doubtful.has(cell) }
 }
 
@@ -86,7 +87,9 @@ pub fn Survey.new(file: SurveyFile) -> Survey {
   }
 
   damaged = cells_of(patches)
-  healthy = cells_of(blocks).without(damaged).without(doubtful_cells_of(patches))
+  healthy = cells_of(blocks)
+    .without(doubtful_cells_of(blocks).union(doubtful_cells_of(patches)))
+    .without(damaged)
   Survey { year: file.year, blocks, patches, damaged, healthy }
 }
 
@@ -97,7 +100,7 @@ fn cells_of(regions: [Region]) -> Cells {
 }
 
 fn doubtful_cells_of(regions: [Region]) -> Cells {
-  claim every cell: Int { result.has(cell) == any_may_hold(regions, cell) }
+  claim every cell: Int { result.has(cell) == any_doubts(regions, cell) }
 
   cells.covered_by(regions.flat_map(region => region.doubtful.runs))
 }
