@@ -734,3 +734,95 @@ test "each repeat names the first copy, unless its record is left out" with scen
     }
   })
 }
+
+// A cloud hid the west half of 40 by 40 cells, and all of `square()` with it.
+fn write_east_half(year: u16, patches: [List<u8>]) {
+  write_file("{year}.bpo", survey_file(year, [block(1, [rectangle(20, 0, 20, 40)])] + patches))
+}
+
+test "old damage doesn't come from a younger neighbour" with scenarios {
+  with_tool(() => {
+    write_survey(2049, 40, [patch(1, [square()])])
+    write_east_half(2050, [patch(2, [rectangle(25, 10, 1, 1)])])
+    write_east_half(2051, [patch(2, [outline(21, 10, "SEEESNEENWWWSNWW")])])
+    write_survey(2052, 40, [patch(1, [square()])])
+    expect run_command("report --reach 2 2049.bpo 2050.bpo 2051.bpo 2052.bpo") == CommandResult {
+      stdout: """
+        Survey 2049, the first
+        Damaged: 100 cells (0 new, 0 lasting, 100 undated)
+        At risk: 84 cells
+        patch  area  new  lasting  undated  islands  since    ancestry
+           #1   100    0        0      100  0        2049 #1  first seen
+        The old reader and writer agree.
+
+        Survey 2050, compared with 2049
+        Damaged: 1 cell (1 new, 0 lasting, 0 undated)
+        New within reach: 0 of 1
+        At risk: 12 cells
+        patch  area  new  lasting  undated  islands  since    ancestry
+           #2     1    1        0        0  0        2050 #2  new outbreak
+        2049 #1 has no descendant. Cells found healthy: 0 of 100
+        The old reader and writer agree.
+
+        Survey 2051, compared with 2050
+        Damaged: 5 cells (4 new, 1 lasting, 0 undated)
+        New within reach: 2 of 4
+        At risk: 27 cells
+        patch  area  new  lasting  undated  islands  since    ancestry
+           #2     5    4        1        0  0        2050 #2  spread from #2 (1 shared)
+        The old reader and writer agree.
+
+        Survey 2052, compared with 2051
+        Damaged: 100 cells (0 new, 100 lasting, 0 undated)
+        New within reach: 0 of 0
+        At risk: 84 cells
+        patch  area  new  lasting  undated  islands  since    ancestry
+           #1   100    0      100        0  0        2052 #1  seen again
+        2051 #2 has no descendant. Cells found healthy: 5 of 5
+        The old reader and writer agree.
+
+        """,
+    }
+  })
+}
+
+test "one lasting cell is enough to rule out a source" with scenarios {
+  with_tool(() => {
+    write_survey(2049, 40, [patch(1, [rectangle(19, 10, 1, 1)])])
+    write_east_half(2050, [patch(2, [rectangle(23, 10, 1, 1)])])
+    write_survey(2051, 40, [
+      patch(1, [rectangle(19, 10, 3, 1)]),
+      patch(2, [rectangle(25, 10, 1, 1)]),
+    ])
+    expect run_command("report --reach 2 2049.bpo 2050.bpo 2051.bpo") == CommandResult {
+      stdout: """
+        Survey 2049, the first
+        Damaged: 1 cell (0 new, 0 lasting, 1 undated)
+        At risk: 12 cells
+        patch  area  new  lasting  undated  islands  since    ancestry
+           #1     1    0        0        1  0        2049 #1  first seen
+        The old reader and writer agree.
+
+        Survey 2050, compared with 2049
+        Damaged: 1 cell (1 new, 0 lasting, 0 undated)
+        New within reach: 0 of 1
+        At risk: 12 cells
+        patch  area  new  lasting  undated  islands  since    ancestry
+           #2     1    1        0        0  0        2050 #2  new outbreak
+        2049 #1 has no descendant. Cells found healthy: 0 of 1
+        The old reader and writer agree.
+
+        Survey 2051, compared with 2050
+        Damaged: 4 cells (3 new, 1 lasting, 0 undated)
+        New within reach: 2 of 3
+        At risk: 31 cells
+        patch  area  new  lasting  undated  islands  since    ancestry
+           #1     3    2        1        0  0        2051 #1  seen again
+           #2     1    1        0        0  0        2050 #2  near #2 (2 cells E)
+        2050 #2 moved on to #2. Cells found healthy: 1 of 1
+        The old reader and writer agree.
+
+        """,
+    }
+  })
+}
