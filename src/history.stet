@@ -43,10 +43,11 @@ spec fn PatchEntry.origin_fits(self) -> Bool {
   }
 }
 
-// With no parent and no source, a patch is "seen again" just if some of it is lasting, and is its
-// own earliest ancestor. No patch with a lasting cell is "first seen".
+// With no parent, a patch is "seen again" just if some of it is lasting, and is its own earliest
+// ancestor. No patch with a lasting cell is "first seen", or has a source.
 spec fn PatchEntry.is_seen_again_if_lasting(self, year: u16) -> Bool {
-  (@origin == :seen_again) == (@parents.is_empty() and @source is none and @damage.lasting > 0)
+  (@origin == :seen_again) == (@parents.is_empty() and @damage.lasting > 0)
+    and (@source is none or @damage.lasting == 0)
     and (@origin != :seen_again or (@oldest.year == year and @oldest.number == @number))
     and (@origin != :first_seen or @damage.lasting == 0)
 }
@@ -128,10 +129,11 @@ pub spec fn Year.has_parents(self, survey: Survey, before: [Region]) -> Bool {
     and every at, patch in survey.patches { @patches[at].has_parents(patch, before) }
 }
 
-// With a reach, a patch with no parent has the nearest source, if there is one. No other patch has.
+// With a reach, a patch with no parent and no lasting cell has the nearest source, if there is one.
+// No other patch has.
 spec fn PatchEntry.has_source(self, patch: Region, before: [Region], reach: Reach?) -> Bool {
   (@origin == :near) == (@source is not none)
-    and if reach is some(limit) and @parents.is_empty() {
+    and if reach is some(limit) and @parents.is_empty() and @damage.lasting == 0 {
       sources.is_source(@source, before, patch.cells, limit)
     } else {
       @source is none

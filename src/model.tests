@@ -151,11 +151,9 @@ fn origin(
     return if found.new > 0 { :spread } else { :continued }
   }
 
+  if found.lasting > 0 { return :seen_again }
   if source_of(before, patch, reach) is not none { return :near }
-  if found.area == 0 or found.new < found.area {
-    return if found.lasting > 0 { :seen_again } else { :first_seen }
-  }
-
+  if found.area == 0 or found.new < found.area { return :first_seen }
   if reach is some(limit) and not was_healthy_around(before, patch, limit) {
     return :source_unknown
   }
@@ -171,7 +169,8 @@ fn entry(
   patch: PlainPatch,
   reach: Reach?,
 ) -> PatchEntry {
-  source = source_of(before, patch, reach)
+  found = damage(patch.cells, past, now)
+  source = if found.lasting > 0 { none } else { source_of(before, patch, reach) }
   parents = before.patches.filter(parent => parent.shared(patch) > 0)
   var oldest = PatchName { year: now.year, number: patch.number }
   for each in earlier {
@@ -180,7 +179,6 @@ fn entry(
     if source?.number == each.number { oldest = each.oldest }
   }
 
-  found = damage(patch.cells, past, now)
   labels = island_labels(patch.cells)
   on_islands = now.healthy.filter(at => labels[at] >= 0)
   PatchEntry {
