@@ -12,7 +12,8 @@
    read back unchanged. If not, it says so.
 7. With a reach, a patch is never called a new outbreak if last year's damage, or ground not known to
    be healthy then, lay within reach of it.
-8. With a reach, a patch with no parent gets the nearest source within reach, whenever there is one.
+8. With a reach, a patch with no parent and no lasting cell gets the nearest source within reach,
+   whenever there is one. No other patch has a source.
 9. A reach changes no area, island, parent, problem or count of new, lasting or undated cells. Without
    one, the report has nothing about sources, reach or risk.
 10. A damaged cell is lasting exactly when it was also damaged in the latest earlier survey that saw
@@ -21,6 +22,8 @@
 12. New, lasting and undated cells add up to the area, for each patch and each survey.
 13. A repeated outline is always reported, unless its record is left out, and the ground that it puts
     in doubt is never called healthy.
+14. With a reach or without, a patch with a lasting cell and no parent is "seen again". Its `since`
+    is itself.
 
 ## Other rules
 - The old C code defines the file format, in legacy/outline.h.
@@ -40,10 +43,8 @@
 - A block with a bad outline is left out whole, so its ground wasn't surveyed.
 - Cells where two patches overlap count in each one's area, and once in the survey's total.
 - A patch counts as damage even where it lies outside its own year's surveyed blocks.
-- Without a reach, a patch with no parent is a "new outbreak" if all its cells are new, and else
-  "first seen".
-- With a reach or without, a patch that would be "first seen" is "seen again" if it has a lasting
-  cell. Its `since` is itself.
+- Without a reach, a patch with no parent and no lasting cell is a "new outbreak" if all its cells are
+  new, and else "first seen".
 - A patch with one parent is "split from" it if the parent has another child, and else "spread from"
   it if it has new cells, or "continues". With several it's "merged from" them, or "split and merged"
   if one of them has another child.
@@ -66,7 +67,7 @@ With `--reach N`, where N is a whole number from 1 to 200:
 - A patch takes its source's `since`, and passes it on. A source makes nothing a split or a merge.
 - A source with no child has "moved on to" its patches, in the table's order. One with a child gets no line.
 - A patch that's all new, with no parent and no source, is a "new outbreak" if every cell of the grid
-  within reach was surveyed and healthy last year, and else "source unknown". The rest are "first seen".
+  within reach was surveyed and healthy last year, and else "source unknown".
 - "New within reach" counts the new cells within reach of last year's damage, and is only printed if
   the survey before is from the previous year.
 - "At risk" counts this survey's healthy cells within reach of its damage, islands included, each once.

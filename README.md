@@ -56,7 +56,7 @@ by cell, in each patch's row and in the `Damaged:` line.
 
 **Looking back never makes a cell new,** since the beetles may have come while the ground was hidden.
 
-A patch that would read `first seen`, but has some lasting cells, reads `seen again`. If one row was
+A patch with a lasting cell and no parent reads `seen again`, with a reach or without. If one row was
 mapped as `111.?` in 2022, `.????` in 2023 and `11111` in 2024, the report ends:
 
     Survey 2024, compared with 2023
@@ -65,7 +65,8 @@ mapped as `111.?` in 2022, `.????` in 2023 and `11111` in 2024, the report ends:
        #1     5    1        2        2  0        2024 #1  seen again
     The old reader and writer agree.
 
-Its `since` is still itself, because parents and sources come from the survey before alone.
+Its `since` is still itself, because parents come from the survey before alone, and a patch with a
+lasting cell has no source.
 
 ## Following a moving front
 This year's patch often lies beside last year's and shares no cell with it. `--reach N` looks up to N
@@ -90,9 +91,9 @@ That report ends:
 
 Distance is the straight line between cells' centres, and between patches it's that of their closest
 cells. So cells that share an edge are 1 apart, and cells that touch at a corner need a reach of 2.
-- `near #3 (2 cells W)` names the *source* of a patch with no parent: the nearest patch of the survey
-  before that's within reach, with a tie going to the lower number. The distance is rounded up, and
-  the direction is the way from the source to the patch. The patch takes its source's `since`.
+- `near #3 (2 cells W)` names the *source* of a patch with no parent and no lasting cell: the nearest
+  patch of the survey before that's within reach, with a tie going to the lower number. The distance is
+  rounded up, and the direction is the way from the source to the patch, which takes its `since`.
   **A source is only the nearest candidate.** The beetles may have come from somewhere else.
 - A source with no child is listed as in `2023 #4 moved on to #3, #2`, in place of "has no descendant".
 - A patch that's all new, with no parent and no source, is a `new outbreak` only if every cell within

@@ -261,7 +261,7 @@ fn describe(
   }
 
   found = if before is some(last) and reach is some(limit) {
-    sources.find(last.patches, survey.patches, family.parents, limit)
+    sources.find(last.patches, survey.patches, family.parents, lasting, limit)
   } else {
     List<Source?>.filled(survey.patches.size, none)
   }
@@ -303,7 +303,9 @@ fn entry(
     patches_of(before),
     survey.patches[index],
   )
-  proved require if reach is some(limit) and family.parents[index].is_empty() {
+  proved require if reach is some(limit)
+      and family.parents[index].is_empty()
+      and not survey.patches[index].cells.meets(lasting) {
     sources.is_source(source, patches_of(before), survey.patches[index].cells, limit)
   } else {
     source is none

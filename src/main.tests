@@ -604,7 +604,7 @@ test "a patch that's seen again may be partly new" with scenarios {
   })
 }
 
-test "a patch with a source is near it, and not seen again" with scenarios {
+test "a hidden patch is seen again, even within reach of another" with scenarios {
   with_tool(() => {
     write_survey(2049, 20, [patch(1, [rectangle(2, 2, 3, 3)]), patch(2, [rectangle(8, 10, 1, 1)])])
     write_cloudy_survey(2050, [patch(7, [rectangle(10, 10, 1, 1)])])
@@ -635,8 +635,8 @@ test "a patch with a source is near it, and not seen again" with scenarios {
         At risk: 40 cells
         patch  area  new  lasting  undated  islands  since    ancestry
            #1     9    0        9        0  0        2051 #1  seen again
-           #2     1    0        1        0  0        2049 #2  near #7 (2 cells W)
-        2050 #7 moved on to #2. Cells found healthy: 1 of 1
+           #2     1    0        1        0  0        2051 #2  seen again
+        2050 #7 has no descendant. Cells found healthy: 1 of 1
         The old reader and writer agree.
 
         """,

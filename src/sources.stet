@@ -33,17 +33,19 @@ pub spec fn is_source(source: Source?, before: [Region], area: Cells, reach: Int
   }
 }
 
-// Returns the source of each patch `now`, whose parents are in `parents`.
+// Returns the source of each patch `now`, whose parents are in `parents`. A patch with a parent, or
+// with a cell in `lasting`, was there already and has none.
 pub fn find(
   before: [Region],
   now: [Region],
   parents: [List<Parent>],
+  lasting: Cells,
   reach: Reach,
 ) -> List<Source?> {
   proved require parents.size == now.size
   claim result.size == now.size
   claim every at, patch in now {
-    if parents[at].is_empty() {
+    if parents[at].is_empty() and not patch.cells.meets(lasting) {
       is_source(result[at], before, patch.cells, reach)
     } else {
       result[at] is none
@@ -56,6 +58,7 @@ pub fn find(
   middles = before.map(patch => distance.middle_of(patch.cells))
   List.filled_by(now.size, at => {
     if not parents[at].is_empty() { return none }
+    if now[at].cells.intersection(lasting).area() > 0 { return none }
     Nearest { index, number, squared_distance } = try finder.nearest(now[at].cells, reach)
     from = middles[index] else panic("a source has cells")
     to = distance.middle_of(now[at].cells) else panic("a patch that has a source has cells")
