@@ -826,3 +826,44 @@ test "one lasting cell is enough to rule out a source" with scenarios {
     }
   })
 }
+
+test "a source that was wholly hidden hasn't moved on" with scenarios {
+  with_tool(() => {
+    write_survey(2049, 40, [
+      patch(1, [square()]),
+      patch(2, [rectangle(18, 30, 3, 1)]),
+      patch(3, [rectangle(2, 2, 1, 1)]),
+    ])
+    write_east_half(2050, [
+      patch(5, [rectangle(21, 10, 1, 1)]),
+      patch(4, [rectangle(21, 15, 1, 1)]),
+      patch(6, [rectangle(22, 30, 1, 1)]),
+    ])
+    expect run_command("report --reach 2 2049.bpo 2050.bpo") == CommandResult {
+      stdout: """
+        Survey 2049, the first
+        Damaged: 104 cells (0 new, 0 lasting, 104 undated)
+        At risk: 116 cells
+        patch  area  new  lasting  undated  islands  since    ancestry
+           #1   100    0        0      100  0        2049 #1  first seen
+           #2     3    0        0        3  0        2049 #2  first seen
+           #3     1    0        0        1  0        2049 #3  first seen
+        The old reader and writer agree.
+
+        Survey 2050, compared with 2049
+        Damaged: 3 cells (3 new, 0 lasting, 0 undated)
+        New within reach: 3 of 3
+        At risk: 34 cells
+        patch  area  new  lasting  undated  islands  since    ancestry
+           #5     1    1        0        0  0        2049 #1  near #1 (2 cells NE)
+           #4     1    1        0        0  0        2049 #1  near #1 (2 cells E)
+           #6     1    1        0        0  0        2049 #2  near #2 (2 cells E)
+        2049 #1 wasn't seen, but lay near #5, #4. Cells found healthy: 0 of 100
+        2049 #2 moved on to #6. Cells found healthy: 1 of 3
+        2049 #3 has no descendant. Cells found healthy: 0 of 1
+        The old reader and writer agree.
+
+        """,
+    }
+  })
+}
