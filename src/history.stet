@@ -183,6 +183,15 @@ spec fn Year.follows_fronts(self, survey: Survey, before: read Survey?, reach: R
     }
 }
 
+// `healthy` is how many of that patch's cells `now` found healthy.
+spec fn Ended.is_true_of(self, before: [Region], now: Survey) -> Bool {
+  opaque
+
+  any patch in before {
+    patch.number == @number and @healthy == patch.cells.count_shared(now.healthy)
+  }
+}
+
 spec fn are_entries_for(entries: [PatchEntry], patches: [Region]) -> Bool {
   entries.size == patches.size and every at, patch in patches { entries[at].number == patch.number }
 }
@@ -209,6 +218,11 @@ pub fn follow(series: [Survey], reach: Reach? = none) -> List<Year> {
 
   // Its lasting cells come from all the surveys before it.
   claim every at, survey in series { result[at].looks_back(survey, series[..at]) }
+
+  // Each patch that ended has the count of its own cells that were found healthy.
+  claim every at in 1..series.size {
+    every each in result[at].ended { each.is_true_of(series[at - 1].patches, series[at]) }
+  }
 
   claim every year in result { year.has_no_negative_count() }
   claim every year in result {
@@ -252,6 +266,7 @@ fn describe(
   claim every patch in result.patches { patch.is_seen_again_if_lasting(survey.year) }
   claim result.has_parents(survey, patches_of(before))
   claim result.follows_fronts(survey, before, reach)
+  claim every each in result.ended { each.is_true_of(patches_of(before), survey) }
   claim every patch in result.patches { patch.is_outbreak_only_if_new() and patch.origin_fits() }
 
   family = if before is some(last) {
@@ -388,6 +403,8 @@ fn newness(damage: Damage) -> Newness {
 }
 
 fn ended(before: Survey, now: Survey, family: Family, entries: [PatchEntry]) -> List<Ended> {
+  claim every each in result { each.is_true_of(before.patches, now) }
+
   var moves = Map<Size, List<u32>>()
   for each in entries {
     if each.source is some(source) { moves.get_or_insert(source.index, []).push(each.number) }

@@ -202,6 +202,9 @@ fn heading(year: Year) -> Text {
 }
 
 fn fate(ended: Ended) -> Text {
+  // A source has moved on just if some of it was found healthy.
+  claim result.starts_with("moved on") == (ended.healthy > 0 and not ended.moved_to.is_empty())
+
   if ended.moved_to.is_empty() { return "has no descendant" }
   "moved on to {ended.moved_to.map(number => "#{number}").join(", ")}"
 }
