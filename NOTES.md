@@ -24,6 +24,7 @@
     in doubt is never called healthy.
 14. With a reach or without, a patch with a lasting cell and no parent is "seen again". Its `since`
     is itself.
+15. A patch has only "moved on" if some of it was found healthy.
 
 ## Other rules
 - The old C code defines the file format, in legacy/outline.h.
@@ -65,7 +66,7 @@ With `--reach N`, where N is a whole number from 1 to 200:
   N, S, E or W if the move that way is more than twice the move across, and else NE, NW, SE or SW.
   If the middles coincide there's none.
 - A patch takes its source's `since`, and passes it on. A source makes nothing a split or a merge.
-- A source with no child has "moved on to" its patches, in the table's order. One with a child gets no line.
+- The line for a source with no child lists its patches in the table's order. One with a child gets no line.
 - A patch that's all new, with no parent and no source, is a "new outbreak" if every cell of the grid
   within reach was surveyed and healthy last year, and else "source unknown".
 - "New within reach" counts the new cells within reach of last year's damage, and is only printed if

@@ -96,6 +96,7 @@ cells. So cells that share an edge are 1 apart, and cells that touch at a corner
   rounded up, and the direction is the way from the source to the patch, which takes its `since`.
   **A source is only the nearest candidate.** The beetles may have come from somewhere else.
 - A source with no child is listed as in `2023 #4 moved on to #3, #2`, in place of "has no descendant".
+  If this survey saw none of its cells, it may still be there, and reads `wasn't seen, but lay near #3, #2`.
 - A patch that's all new, with no parent and no source, is a `new outbreak` only if every cell within
   reach was surveyed and healthy last year. Otherwise it's `source unknown`.
 - `New within reach` counts the new cells within reach of last year's damage, out of all new cells.

@@ -53,8 +53,8 @@ spec fn PatchEntry.is_seen_again_if_lasting(self, year: u16) -> Bool {
 }
 
 // A patch of the survey before that has no child. `healthy` of its cells are now known to be so,
-// and it's the source of the patches in `moved_to`.
-pub data Ended { number: u32, area: Int, healthy: Int, moved_to: List<u32> = [] }
+// and it's the source of the patches in `source_of`.
+pub data Ended { number: u32, area: Int, healthy: Int, source_of: List<u32> = [] }
 
 pub data Year {
   year: u16,
@@ -415,7 +415,7 @@ fn ended(before: Survey, now: Survey, family: Family, entries: [PatchEntry]) -> 
     area = patch.cells.area()
     if area == 0 or family.child_counts[index] > 0 { continue }
     healthy = patch.cells.intersection(now.healthy).area()
-    found.push(Ended { number: patch.number, area, healthy, moved_to: moves.get(index) else [] })
+    found.push(Ended { number: patch.number, area, healthy, source_of: moves.get(index) else [] })
   }
 
   found

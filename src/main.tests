@@ -626,7 +626,7 @@ test "a hidden patch is seen again, even within reach of another" with scenarios
         patch  area  new  lasting  undated  islands  since    ancestry
            #7     1    1        0        0  0        2049 #2  near #2 (2 cells E)
         2049 #1 has no descendant. Cells found healthy: 0 of 9
-        2049 #2 moved on to #7. Cells found healthy: 0 of 1
+        2049 #2 wasn't seen, but lay near #7. Cells found healthy: 0 of 1
         The old reader and writer agree.
 
         Survey 2051, compared with 2050

@@ -201,7 +201,7 @@ fn ended(before: PlainSurvey, now: PlainSurvey, entries: [PatchEntry]) -> List<E
       number: patch.number,
       area: cells.size,
       healthy: cells.count(at => now.healthy.has(at)),
-      moved_to: entries
+      source_of: entries
         .filter(each => each.source?.number == patch.number)
         .map(each => each.number),
     }

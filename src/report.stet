@@ -203,10 +203,13 @@ fn heading(year: Year) -> Text {
 
 fn fate(ended: Ended) -> Text {
   // A source has moved on just if some of it was found healthy.
-  claim result.starts_with("moved on") == (ended.healthy > 0 and not ended.moved_to.is_empty())
+  claim result.starts_with("moved on") == (ended.healthy > 0 and not ended.source_of.is_empty())
 
-  if ended.moved_to.is_empty() { return "has no descendant" }
-  "moved on to {ended.moved_to.map(number => "#{number}").join(", ")}"
+  if ended.source_of.is_empty() { return "has no descendant" }
+  patches = ended.source_of.map(number => "#{number}").join(", ")
+
+  // It has no child, so any cell of it that was seen was healthy.
+  if ended.healthy > 0 { "moved on to {patches}" } else { "wasn't seen, but lay near {patches}" }
 }
 
 // A patch that has no cells gets no row, since it's listed as a problem.

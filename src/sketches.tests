@@ -280,6 +280,6 @@ test "a reach changes no area, island, parent or count" (seed: u32, reach: Reach
   for at, year in history.follow(series, reach) {
     expect year.total == without[at].total
     expect year.patches.map(each => figures(each)) == without[at].patches.map(each => figures(each))
-    expect year.ended.map(each => history.Ended { ..each, moved_to: [] }) == without[at].ended
+    expect year.ended.map(each => history.Ended { ..each, source_of: [] }) == without[at].ended
   }
 }
