@@ -21,13 +21,13 @@ def record(kind, number, *outlines):
     return kind + struct.pack(">II", number, len(outlines)) + b"".join(outlines)
 
 
-def report(*series, options=()):
+def report(*series, options=(), seconds=120):
     years = [str(2023 + at) for at in range(len(series))]
     for year, records in zip(years, series):
         with open(year, "wb") as file:
             file.write(b"BPO1" + struct.pack(">HI", int(year), len(records)) + b"".join(records))
     command = [os.environ["PROGRAM"], "report", *options, *years]
-    text = subprocess.check_output(command, text=True, timeout=120)
+    text = subprocess.check_output(command, text=True, timeout=seconds)
     assert text.count("The old reader and writer agree.") == len(series)
     return text
 
@@ -100,3 +100,19 @@ glimpses = [[b"S" + square[1:]] for square in first[1:10001]]
 text = report(first, *glimpses, first)
 assert "Damaged: 900000 cells (9 new, 810000 lasting, 89991 undated)" in text
 assert text.count("seen again") == 90000
+
+# The rest should each take under 30 seconds. This allows for a slower machine.
+PATIENCE = 60
+
+# The ground was surveyed in 200 diagonal flight strips.
+steps = "SE" * 30000 + "E" * 100 + "WN" * 30000 + "W" * 100
+flights = [record(b"S", i, outline(150 * i, 0, steps)) for i in range(200)]
+text = report(flights + [record(b"P", 1, rectangle(5, 0, 2, 2))], seconds=PATIENCE)
+assert "Damaged: 4 cells" in text, text
+
+# Each of 100 patches has 3,000 scattered pieces, and each piece shares a row with the next.
+pieces = [
+    [rectangle(3000 * (7 * k % 20) + 30 * i, 20 * k, 20, 21) for k in range(3000)] for i in range(100)
+]
+text = report([record(b"P", i, *own) for i, own in enumerate(pieces)], seconds=PATIENCE)
+assert f"Damaged: {100 * 3000 * 20 * 21} cells" in text, text
