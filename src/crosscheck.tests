@@ -1,3 +1,4 @@
+import random
 import ./helpers { block, outline, patch, rectangle, survey_file }
 import ./outlines { Step }
 
@@ -105,4 +106,41 @@ test "the old reader's work follows the outlines, however far apart they lie" (p
   // It fills whole rows, but needs none that no outline crosses.
   cells_visited = OldSurvey.fill.calls.sum(call => call.result?.size else panic("it returned"))
   expect cells_visited <= 65535 * plots.sum(plot => plot.height)
+}
+
+// A thin strip at any slant. It lies in the grid's north-west square of `side` by `side` cells.
+fn draw_flight(edit rng: random.Rng, side: Size) -> List<u8> {
+  (down, across, width) = (1 + rng.below(3), rng.below(4), rng.below(20))
+  length = 1 + rng.below((side - width) / 3)
+  (out, back, start) = [("E", "W", 0), ("W", "E", across * length)][rng.below(2)]
+  outline(
+    u16(start + rng.below(side - width - across * length + 1)),
+    u16(rng.below(side - down * length + 1)),
+    ("S".repeat(down) + out.repeat(across)).repeat(length)
+      + "E".repeat(width)
+      + (back.repeat(across) + "N".repeat(down)).repeat(length)
+      + "W".repeat(width),
+  )
+}
+
+// A few strips, and small pieces that lie far apart but have rows in common.
+fn draw_sparse_patch(seed: u32, side: Size) -> List<u8> {
+  var rng = random.new(seed)
+  flights = List.filled_by(rng.below(4), _ => draw_flight(edit rng, side))
+  pieces = List.filled_by(rng.below(40), at => {
+    rectangle(u16(rng.below(side - 19)), u16(20 * at), 1 + rng.below(20), 1 + rng.below(60))
+  })
+
+  one_patch(flights + pieces)
+}
+
+test "the old reader's work follows the file's size, for thin or scattered shapes" (seed: u32) {
+  file = draw_sparse_patch(seed, 65535)
+  strips = OldSurvey.open(file).records()[0].strips
+  cells_visited = strips.sum(each => (Int(each.east) - each.west) * (each.south - each.north))
+  expect cells_visited <= 8000 * file.size
+}
+
+test "the old and new code agree on thin or scattered shapes" (seed: u32) {
+  expect check(draw_sparse_patch(seed, 1500)) == []
 }
