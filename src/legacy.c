@@ -12,6 +12,8 @@ static void *allocate(size_t count, size_t size) {
   return items;
 }
 
+static void *copy_of(const void *data, size_t size) { return memcpy(allocate(size, 1), data, size); }
+
 static bool write_shape(ol_output *out, const Shape *shape) {
   ol_span *spans = allocate(shape->spans.size, sizeof *spans);
   for (size_t i = 0; i < shape->spans.size; i++) {
@@ -40,75 +42,153 @@ static StetOutcome legacy_write(uint16_t year, ShapeList shapes, StetOutcome ok(
 
 typedef struct { char kind; uint32_t number; bool is_sound; size_t first_strip, end_strip; } entry;
 
-// The old reader fills each strip as a record of its own, whose outlines are kept in `outlines`.
+// One of a record's outlines. `bounds` holds its steps north and south in the rows at hand.
+typedef struct { const uint8_t *data; size_t size; ol_window bounds; } outline;
+
+// The outlines that pass through a window. No other outline of their record has a cell in it.
+typedef struct { outline *outlines; size_t count, size; ol_window window; } strip;
+
 struct OldSurvey {
+  uint8_t *file;
   entry *entries;
-  ol_record *strips;
-  uint8_t *outlines;
-  size_t entry_count, strip_count, outlines_size;
+  strip *strips;
+  size_t entry_count, strip_count, strip_capacity;
 };
 
 static void legacy_free_OldSurvey(OldSurvey *self) {
+  for (size_t i = 0; i < self->strip_count; i++) free(self->strips[i].outlines);
+  free(self->file);
   free(self->entries);
   free(self->strips);
-  free(self->outlines);
   free(self);
 }
 
-typedef struct { const uint8_t *data; size_t size; ol_window bounds; } outline;
+static const ol_window nowhere = {OL_LAST_POINT, OL_LAST_POINT, 0, 0};
 
-static int compare_north(const void *a, const void *b) {
-  return ((const outline *)a)->bounds.north - ((const outline *)b)->bounds.north;
+static void widen(ol_window *window, ol_window other) {
+  if (other.west < window->west) window->west = other.west;
+  if (other.north < window->north) window->north = other.north;
+  if (other.east > window->east) window->east = other.east;
+  if (other.south > window->south) window->south = other.south;
 }
 
-// The caller frees the result.
-static outline *outlines_from_north(const ol_record *record) {
-  outline *found = allocate(record->outline_count, sizeof *found);
+static size_t area_of(ol_window window) {
+  return (size_t)(window.east - window.west) * (window.south - window.north);
+}
+
+// The bounds of the outline's steps across rows north to south - 1, or else `nowhere`.
+static ol_window bounds_in_rows(outline whole, int north, int south) {
+  if (whole.bounds.south <= north || south <= whole.bounds.north) return nowhere;
+  if (north <= whole.bounds.north && whole.bounds.south <= south) return whole.bounds;
+
+  const uint8_t *data = whole.data;
+  int x = data[0] << 8 | data[1], y = data[2] << 8 | data[3];
+  uint32_t count = (uint32_t)data[4] << 24 | data[5] << 16 | data[6] << 8 | data[7];
+  ol_window bounds = nowhere;
+  for (uint32_t i = 0; i < count; i++) {
+    int step = data[8 + i / 4] >> (6 - 2 * (i % 4)) & 3, row = y - (step == OL_NORTH);
+    if ((step == OL_NORTH || step == OL_SOUTH) && north <= row && row < south)
+      widen(&bounds, (ol_window){x, row, x, row + 1});
+    x += (step == OL_EAST) - (step == OL_WEST);
+    y += (step == OL_SOUTH) - (step == OL_NORTH);
+  }
+  return bounds;
+}
+
+static void keep_strip(OldSurvey *self, strip found) {
+  if (self->strip_count == self->strip_capacity) {
+    self->strip_capacity = self->strip_capacity * 2 + 64;
+    self->strips = realloc(self->strips, self->strip_capacity * sizeof *self->strips);
+    if (!self->strips) abort();
+  }
+
+  found.outlines = copy_of(found.outlines, found.count * sizeof *found.outlines);
+  self->strips[self->strip_count++] = found;
+}
+
+static int compare_west(const void *a, const void *b) {
+  return ((const outline *)a)->bounds.west - ((const outline *)b)->bounds.west;
+}
+
+// How many of the outlines, which are in order from the west, come before a gap between columns.
+static size_t count_before_gap(const outline *sorted, size_t count) {
+  ol_window joined = sorted[0].bounds;
+  size_t at = 1;
+  while (at < count && sorted[at].bounds.west < joined.east) widen(&joined, sorted[at++].bounds);
+  return at;
+}
+
+// Asking for a strip takes about as long as filling this many cells, and so does following each
+// byte of its outlines.
+enum { CELLS_PER_STRIP = 1 << 16, CELLS_PER_BYTE = 256 };
+
+static void add_rows(OldSurvey *self, const outline *outlines, size_t count, int north, int south);
+
+// The old reader visits every cell of a strip, and follows every step of its outlines. While the
+// cells cost more, this cuts the strip at each gap between columns, or else across the middle.
+static void add_strips(OldSurvey *self, outline *outlines, size_t count) {
+  strip whole = {.outlines = outlines, .count = count, .window = nowhere};
+  for (size_t i = 0; i < count; i++) {
+    whole.size += outlines[i].size;
+    widen(&whole.window, outlines[i].bounds);
+  }
+
+  if (area_of(whole.window) <= CELLS_PER_STRIP + CELLS_PER_BYTE * whole.size) {
+    keep_strip(self, whole);
+    return;
+  }
+
+  qsort(outlines, count, sizeof *outlines, compare_west);
+  if (count_before_gap(outlines, count) < count) {
+    for (size_t done = 0, joined; done < count; done += joined) {
+      joined = count_before_gap(outlines + done, count - done);
+      add_strips(self, outlines + done, joined);
+    }
+  } else {
+    // With no gap, a single row has more steps than cells. So there are at least two rows here.
+    int middle = (whole.window.north + whole.window.south) / 2;
+    add_rows(self, outlines, count, whole.window.north, middle);
+    add_rows(self, outlines, count, middle, whole.window.south);
+  }
+}
+
+// Adds strips for what the outlines enclose in rows north to south - 1.
+static void add_rows(OldSurvey *self, const outline *outlines, size_t count, int north, int south) {
+  outline *crossing = allocate(count, sizeof *crossing);
+  size_t found = 0;
+  for (size_t i = 0; i < count; i++) {
+    outline part = outlines[i];
+    part.bounds = bounds_in_rows(part, north, south);
+    if (part.bounds.north < part.bounds.south) crossing[found++] = part;
+  }
+
+  if (found > 0) add_strips(self, crossing, found);
+  free(crossing);
+}
+
+static void add_record(OldSurvey *self, const ol_record *record) {
+  outline *outlines = allocate(record->outline_count, sizeof *outlines);
   const uint8_t *next = record->outlines;
   for (size_t i = 0; i < record->outline_count; i++) {
-    found[i].data = next;
-    found[i].size = ol_measure_outline(next, &found[i].bounds);
-    next += found[i].size;
+    outlines[i].data = next;
+    outlines[i].size = ol_measure_outline(next, &outlines[i].bounds);
+    next += outlines[i].size;
   }
 
-  qsort(found, record->outline_count, sizeof *found, compare_north);
-  return found;
-}
-
-static void add_strips(OldSurvey *self, const ol_record *record) {
-  outline *sorted = outlines_from_north(record);
-  ol_record *strip = NULL;
-  for (size_t i = 0; i < record->outline_count; i++) {
-    ol_window bounds = sorted[i].bounds;
-    if (bounds.north >= bounds.south) continue;  // It crosses no row.
-
-    uint8_t *kept = memcpy(self->outlines + self->outlines_size, sorted[i].data, sorted[i].size);
-    self->outlines_size += sorted[i].size;
-    if (!strip || strip->bounds.south <= bounds.north) {
-      strip = &self->strips[self->strip_count++];
-      *strip = (ol_record){.outlines = kept, .is_sound = 1, .bounds = bounds};
-    }
-
-    strip->outline_count++;
-    if (bounds.west < strip->bounds.west) strip->bounds.west = bounds.west;
-    if (bounds.east > strip->bounds.east) strip->bounds.east = bounds.east;
-    if (bounds.south > strip->bounds.south) strip->bounds.south = bounds.south;
-  }
-
-  free(sorted);
+  add_rows(self, outlines, record->outline_count, 0, OL_LAST_POINT);
+  free(outlines);
 }
 
 static bool read_records(OldSurvey *self, Bytes file) {
   ol_input in;
-  if (!ol_open_survey(&in, file.data, file.size)) return false;
+  self->file = copy_of(file.data, file.size);
+  if (!ol_open_survey(&in, self->file, file.size)) return false;
   self->entries = allocate(in.records_left, sizeof *self->entries);
-  self->strips = allocate(file.size / 8, sizeof *self->strips);  // No outline is under 8 bytes.
-  self->outlines = allocate(file.size, 1);
   while (in.records_left > 0) {
     ol_record record;
     if (!ol_read_record(&in, &record)) return false;
     size_t first_strip = self->strip_count;
-    if (record.is_sound) add_strips(self, &record);
+    if (record.is_sound) add_record(self, &record);
     self->entries[self->entry_count++] =
       (entry){record.kind, record.number, record.is_sound, first_strip, self->strip_count};
   }
@@ -128,7 +208,7 @@ static OldRecordList legacy_OldSurvey_records(OldSurvey *self) {
     entry found = self->entries[i];
     OldRecord record = {.is_patch = found.kind == 'P', .number = found.number, .is_sound = found.is_sound};
     for (size_t index = found.first_strip; index < found.end_strip; index++) {
-      ol_window bounds = self->strips[index].bounds;
+      ol_window bounds = self->strips[index].window;
       stet_push(&record.strips, (Strip){
         .index = index,
         .west = bounds.west, .north = bounds.north, .east = bounds.east, .south = bounds.south,
@@ -141,10 +221,19 @@ static OldRecordList legacy_OldSurvey_records(OldSurvey *self) {
 
 static Bytes legacy_OldSurvey_fill(OldSurvey *self, uint64_t index, uint16_t north, uint16_t south) {
   if (index >= self->strip_count || north > south) abort();
-  const ol_record *strip = &self->strips[index];
-  ol_window window = {.west = strip->bounds.west, .north = north, .east = strip->bounds.east, .south = south};
-  size_t size = (size_t)(window.east - window.west) * (south - north);
-  uint8_t *cells = stet_allocate(size + 1);
-  ol_fill(strip, window, cells);
-  return (Bytes){cells, size};
+  strip found = self->strips[index];
+  if (north < found.window.north || south > found.window.south) abort();
+
+  // The old reader gets the strip as a record of its own, with each outline as the file has it.
+  // They may leave the window in other rows, where the reader marks nothing.
+  uint8_t *outlines = allocate(found.size, 1);
+  for (size_t i = 0, at = 0; i < found.count; at += found.outlines[i++].size)
+    memcpy(outlines + at, found.outlines[i].data, found.outlines[i].size);
+
+  ol_window window = {found.window.west, north, found.window.east, south};
+  ol_record record = {.outline_count = found.count, .outlines = outlines, .is_sound = 1, .bounds = window};
+  uint8_t *cells = stet_allocate(area_of(window) + 1);
+  ol_fill(&record, window, cells);
+  free(outlines);
+  return (Bytes){cells, area_of(window)};
 }

@@ -6,12 +6,12 @@ pub data Span { y: u16, west: u16, east: u16 }
 
 pub data Shape { is_patch: Bool, number: u32, spans: List<Span> }
 
-// The rectangle around those of a record's outlines that have rows in common. The old reader visits
-// every cell of the rectangle that it fills, so this spares it the rows between distant outlines.
+// A rectangle that holds some of a record's cells. The old reader visits every cell of the
+// rectangle that it fills, so a record is cut into strips that leave out most of its empty ground.
 pub data Strip { index: u64, west: u16, north: u16, east: u16, south: u16 }
   where west <= east and north < south
 
-// All of a record's cells lie in its strips, and no two of those share a row.
+// All of a record's cells lie in its strips, and no two of those share a cell.
 pub data OldRecord { is_patch: Bool, number: u32, is_sound: Bool, strips: List<Strip> }
 
 pub foreign type OldSurvey

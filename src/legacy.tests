@@ -69,16 +69,21 @@ test "the reader lists each record with its bounds" {
   ]
 }
 
-test "outlines are filled together just where they have rows in common, in any order" {
+test "outlines that lie close are filled together, in any order" {
   outlines = [
-    rectangle(9, 900, 1, 1),
+    rectangle(9, 5, 1, 1),
     rectangle(0, 2, 1, 2),
     outline(50, 1, each("", "EW")),
     rectangle(7, 4, 2, 1),
     rectangle(4, 1, 1, 1),
     rectangle(2, 0, 1, 3),
   ]
-  expect filled(outlines) == "..#../..#.#/#.#../#..../##/#/"
+  expect filled(outlines) == "..#......./..#.#...../#.#......./#........./.......##./.........#/"
+}
+
+test "outlines that lie far apart are filled apart, even with rows or columns in common" {
+  expect filled([rectangle(60000, 1, 1, 2), rectangle(1, 60000, 3, 1), rectangle(0, 0, 2, 2)])
+    == "##/##/###/#/#/"
 }
 
 test "the reader leaves an island empty, whichever way it runs" {
