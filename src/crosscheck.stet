@@ -3,12 +3,9 @@
 import glue
 import ./cells { Cells, Run, cell_at, column_of, row_of }
 import ./format { Kind }
-import ./legacy { Legacy, OldRecord, OldSurvey, Shape, Span, Strip }
+import ./legacy { Legacy, OldRecord, OldSurvey, Shape, Span }
 import ./regions { Region }
 import ./surveys { Survey }
-
-// The old reader takes a byte for each cell, so a large strip is filled a band of rows at a time.
-const band_bytes = 16 << 20
 
 pub type Disagreement =
   | refused(message: Text)
@@ -54,31 +51,13 @@ fn compare(old_survey: OldSurvey, kind: Kind, regions: [Region]) -> List<Disagre
 
 fn old_cells(old_survey: OldSurvey, record: OldRecord) -> Cells {
   var runs = List<Run>()
-  for strip in record.strips { add_strip(edit runs, old_survey, strip) }
-  cells.covered_by(runs)
-}
-
-fn add_strip(edit runs: List<Run>, old_survey: OldSurvey, strip: Strip) {
-  width = Int(strip.east) - strip.west
-  if width == 0 { return }
-
-  band_rows = band_bytes / width
-  for north in Int(strip.north)..Int(strip.south) by band_rows {
-    south = min(north + band_rows, strip.south)
-    band = old_survey.fill(strip.index, u16(north), u16(south))
-    for y in north..south {
-      add_runs(edit runs, cell_at(strip.west, y), band[(y - north) * width..][..width])
+  for strip in record.strips {
+    for span in old_survey.fill(strip.index) {
+      runs.push(Run { start: cell_at(span.west, span.y), end: cell_at(span.east, span.y) })
     }
   }
-}
 
-fn add_runs(edit runs: List<Run>, first_cell: Int, row: [u8]) {
-  var end = 0
-  while row[end..].find(1) is some(skipped) {
-    start = end + skipped
-    end = start + row[start..].find_or_end(0)
-    runs.push(Run { start: first_cell + start, end: first_cell + end })
-  }
+  cells.covered_by(runs)
 }
 
 // The old writer may start and turn elsewhere than the file did, so only the cells are compared.

@@ -31,9 +31,19 @@ test "the old and new code agree on any walk" (first: Wander, others: List<Wande
   expect check(survey_file(2024, records)) == []
 }
 
-test "a record that takes several bands is compared whole" {
+test "a record that takes several strips is compared whole" {
   edge = rectangle(0, 0, 65535, 600)
   expect check(survey_file(2024, [patch(1, [edge, rectangle(9, 250, 9, 10)])])) == []
+}
+
+test "a strip with so many steps that it isn't cut is filled in several bands" {
+  file = one_patch([
+    rectangle(0, 0, 65535, 300),
+    rectangle(1, 9, 65533, 247),
+    rectangle(2, 200, 65531, 90),
+  ])
+  expect OldSurvey.open(file).records()[0].strips.size == 1
+  expect check(file) == []
 }
 
 test "the old and new readers refuse the same files" (position: u16, byte: u8) {
@@ -95,17 +105,20 @@ test "a disagreement's message says what the old reader did" {
   expect Disagreement.refused("why").message() == "why"
 }
 
+// The old reader visits every cell of each strip.
+fn cells_visited(file: [u8]) -> Int {
+  strips = OldSurvey.open(file).records().flat_map(record => record.strips)
+  strips.sum(each => (Int(each.east) - each.west) * (each.south - each.north))
+}
+
 type Column = u16 where it <= 65527
-type Row = u16 where it <= 500  // A test keeps each call's result, and the whole grid is too large.
+type Row = u16 where it <= 500  // So they often have rows in common.
 data Plot { x: Column, y: Row, width: Near, height: Near }
 
 test "the old reader's work follows the outlines, however far apart they lie" (plots: List<Plot>) {
   outlines = plots.map(plot => rectangle(plot.x, plot.y, plot.width, plot.height))
   expect check(one_patch(outlines)) == []
-
-  // It fills whole rows, but needs none that no outline crosses.
-  cells_visited = OldSurvey.fill.calls.sum(call => call.result?.size else panic("it returned"))
-  expect cells_visited <= 65535 * plots.sum(plot => plot.height)
+  expect cells_visited(one_patch(outlines)) <= 65535 * plots.sum(plot => plot.height)
 }
 
 // A thin strip at any slant. It lies in the grid's north-west square of `side` by `side` cells.
@@ -136,9 +149,7 @@ fn draw_sparse_patch(seed: u32, side: Size) -> List<u8> {
 
 test "the old reader's work follows the file's size, for thin or scattered shapes" (seed: u32) {
   file = draw_sparse_patch(seed, 65535)
-  strips = OldSurvey.open(file).records()[0].strips
-  cells_visited = strips.sum(each => (Int(each.east) - each.west) * (each.south - each.north))
-  expect cells_visited <= 8000 * file.size
+  expect cells_visited(file) <= 8000 * file.size
 }
 
 test "the old and new code agree on thin or scattered shapes" (seed: u32) {

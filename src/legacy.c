@@ -219,10 +219,27 @@ static OldRecordList legacy_OldSurvey_records(OldSurvey *self) {
   return records;
 }
 
-static Bytes legacy_OldSurvey_fill(OldSurvey *self, uint64_t index, uint16_t north, uint16_t south) {
-  if (index >= self->strip_count || north > south) abort();
+static void add_spans(SpanList *spans, ol_window window, const uint8_t *cells) {
+  size_t width = window.east - window.west;
+  for (int y = window.north; y < window.south; y++, cells += width) {
+    const uint8_t *start, *stop = cells, *end = cells + width;
+    while ((start = memchr(stop, 1, end - stop))) {
+      stop = memchr(start, 0, end - start);
+      if (!stop) stop = end;
+      Span span = {.y = y, .west = window.west + (start - cells), .east = window.west + (stop - cells)};
+      stet_push(spans, span);
+    }
+  }
+}
+
+// The old reader takes a byte for each cell, so a large strip is filled a band of rows at a time.
+enum { BAND_BYTES = 16 << 20 };
+
+static SpanList legacy_OldSurvey_fill(OldSurvey *self, uint64_t index) {
+  if (index >= self->strip_count) abort();
   strip found = self->strips[index];
-  if (north < found.window.north || south > found.window.south) abort();
+  SpanList spans = {0};
+  if (area_of(found.window) == 0) return spans;
 
   // The old reader gets the strip as a record of its own, with each outline as the file has it.
   // They may leave the window in other rows, where the reader marks nothing.
@@ -230,10 +247,16 @@ static Bytes legacy_OldSurvey_fill(OldSurvey *self, uint64_t index, uint16_t nor
   for (size_t i = 0, at = 0; i < found.count; at += found.outlines[i++].size)
     memcpy(outlines + at, found.outlines[i].data, found.outlines[i].size);
 
-  ol_window window = {found.window.west, north, found.window.east, south};
-  ol_record record = {.outline_count = found.count, .outlines = outlines, .is_sound = 1, .bounds = window};
-  uint8_t *cells = stet_allocate(area_of(window) + 1);
-  ol_fill(&record, window, cells);
+  ol_window band = found.window;
+  ol_record record = {.outline_count = found.count, .outlines = outlines, .is_sound = 1, .bounds = band};
+  int band_rows = BAND_BYTES / (band.east - band.west), south = band.south;
+  uint8_t *cells = stet_allocate(area_of(band) < BAND_BYTES ? area_of(band) : BAND_BYTES);
+  for (; band.north < south; band.north = band.south) {
+    band.south = band.north + band_rows < south ? band.north + band_rows : south;
+    ol_fill(&record, band, cells);
+    add_spans(&spans, band, cells);
+  }
+
   free(outlines);
-  return (Bytes){cells, area_of(window)};
+  return spans;
 }

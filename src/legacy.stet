@@ -23,6 +23,6 @@ pub port Legacy {
   OldSurvey.open(file: [u8]) readonly -> OldSurvey fails glue.LibraryError
   OldSurvey.records(self) readonly -> List<OldRecord>
 
-  // Fills rows north..south of a strip, from its west side to its east. Each cell is a 0 or a 1.
-  OldSurvey.fill(self, index: u64, north: u16, south: u16) readonly -> List<u8>
+  // Fills a strip, and returns the record's cells in it.
+  OldSurvey.fill(self, index: u64) readonly -> List<Span>
 }

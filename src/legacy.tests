@@ -48,9 +48,11 @@ fn filled(outlines: [List<u8>]) -> Text {
   survey = OldSurvey.open(file_of(outlines))
   var picture = ""
   for strip in survey.records()[0].strips {
+    spans = survey.fill(strip.index)
     for y in strip.north..strip.south {
-      for cell in survey.fill(strip.index, u16(y), u16(y + 1)) {
-        picture.push(if cell == 1 { '#' } else { '.' })
+      for x in strip.west..strip.east {
+        is_filled = spans.any(span => span.y == y and span.west <= x < span.east)
+        picture.push(if is_filled { '#' } else { '.' })
       }
 
       picture.push('/')
