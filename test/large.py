@@ -1,36 +1,6 @@
 #!/usr/bin/env python3
 """Runs the built program on the whole grid, and on many patches. The files are written here."""
-import os
-import struct
-import subprocess
-
-LAST = 65535
-
-
-def outline(x, y, steps):
-    digits = steps.translate(str.maketrans("NSEW", "0123")) + "0" * (-len(steps) % 4)
-    packed = bytes(int(digits[at:at + 4], 4) for at in range(0, len(digits), 4))
-    return struct.pack(">HHI", x, y, len(steps)) + packed
-
-
-def rectangle(x, y, width, height):
-    return outline(x, y, "S" * height + "E" * width + "N" * height + "W" * width)
-
-
-def record(kind, number, *outlines):
-    return kind + struct.pack(">II", number, len(outlines)) + b"".join(outlines)
-
-
-def report(*series, options=(), seconds=120):
-    years = [str(2023 + at) for at in range(len(series))]
-    for year, records in zip(years, series):
-        with open(year, "wb") as file:
-            file.write(b"BPO1" + struct.pack(">HI", int(year), len(records)) + b"".join(records))
-    command = [os.environ["PROGRAM"], "report", *options, *years]
-    text = subprocess.check_output(command, text=True, timeout=seconds)
-    assert text.count("The old reader and writer agree.") == len(series)
-    return text
-
+from surveys import LAST, PATIENCE, outline, record, rectangle, report
 
 # A patch with one island covers the grid, of which only the northern 1,000 rows were surveyed.
 text = report(
@@ -100,9 +70,6 @@ glimpses = [[b"S" + square[1:]] for square in first[1:10001]]
 text = report(first, *glimpses, first)
 assert "Damaged: 900000 cells (9 new, 810000 lasting, 89991 undated)" in text
 assert text.count("seen again") == 90000
-
-# The rest should each take under 30 seconds. This allows for a slower machine.
-PATIENCE = 60
 
 # The ground was surveyed in 200 diagonal flight strips.
 steps = "SE" * 30000 + "E" * 100 + "WN" * 30000 + "W" * 100
