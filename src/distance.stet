@@ -2,6 +2,7 @@
 
 part proofs/circles
 
+import ./canvases { Canvas }
 import ./cells { Cells, Coordinate, Run, cell_at, covers, last_point, row_length, row_of }
 
 pub type Reach = Int where 1 <= it <= 200
@@ -72,42 +73,41 @@ pub fn spans_of(area: Cells) -> List<Span> {
   spans
 }
 
-// The cells of the grid that are within reach of the span, as a run for each row.
-fn Span.surroundings(self, reach: Reach) -> List<Run> {
-  claim every x: Coordinate, y: Coordinate {
-    covers(result, cell_at(x, y))
-      == (x < last_point and y < last_point and @squared_to(x, y) <= reach * reach)
-  }
-
-  prove every rows: Int {
-    if square(rows) <= reach * reach { -reach <= rows <= reach }
-  }
-
-  var runs = List<Run>()
-  for y in max(@y - reach, 0)..min(@y + reach + 1, last_point) {
-    invariant every u: Coordinate, v: Coordinate {
-      covers(runs, cell_at(u, v))
-        == (u < last_point and v < y and @squared_to(u, v) <= reach * reach)
-    }
-
-    across = (reach * reach - (y - @y) * (y - @y)).isqrt()
-    prove every x: Coordinate {
-      (@squared_to(x, y) <= reach * reach) == (@west - across <= x <= @east + across)
-    } by {
-      below_root(max(max(@west - x, x - @east), 0), across, reach * reach - square(y - @y))
-    }
-
-    west = max(@west - across, 0)
-    end = min(@east + across + 1, last_point)
-    if west < end {
-      runs.push(Run { start: cell_at(west, y), end: cell_at(end, y) })
+// For each row from `reach` north of a cell to `reach` south, how many columns it reaches each way.
+spec fn is_circle(half_widths: [u8], reach: Int) -> Bool {
+  half_widths.size == 2 * reach + 1 and every at, across in half_widths {
+    every length: Int {
+      (square(length) + square(at - reach) <= reach * reach) == (-across <= length <= across)
     }
   }
-
-  runs
 }
 
-// Neighbouring spans reach much the same cells, so merging a batch at a time saves memory.
+fn circle(reach: Reach) -> List<u8> {
+  claim is_circle(result, reach)
+
+  var half_widths = List<u8>()
+  for rows in -reach..reach + 1 {
+    invariant half_widths.size == rows + reach
+    invariant every at, across in half_widths {
+      every length: Int {
+        (square(length) + square(at - reach) <= reach * reach) == (-across <= length <= across)
+      }
+    }
+
+    across = (reach * reach - rows * rows).isqrt()
+    prove every length: Int {
+      (square(length) + square(rows) <= reach * reach) == (-across <= length <= across)
+    } by {
+      below_root(length, across, reach * reach - square(rows))
+    }
+
+    half_widths.push(u8(across))
+  }
+
+  half_widths
+}
+
+// Spans are taken this many rows at a time, so the rows between distant ones cost nothing.
 const batch_size = 1024
 
 // The cells of the grid that are within reach of `area`, including its own.
@@ -123,7 +123,8 @@ pub fn around(area: Cells, reach: Reach) -> Cells {
       covers(runs, cell_at(x, y)) == any_reaches(spans[..done], x, y, reach)
     }
 
-    end = min(done + batch_size, spans.size)
+    var end = done + 1
+    while end < spans.size and spans[end].y < spans[done].y + batch_size { end += 1 }
     runs.extend(around_spans(spans[done..end], reach).runs)
     done = end
   }
@@ -146,7 +147,23 @@ fn around_spans(spans: [Span], reach: Reach) -> Cells {
     result.has(cell_at(x, y)) == any_reaches(spans, x, y, reach)
   }
 
-  cells.covered_by(spans.flat_map(span => span.surroundings(reach)))
+  north = spans.min_by(span => span.y) else return Cells()
+  south = spans.max_by(span => span.y) else return Cells()
+  half_widths = circle(reach)
+  var canvas = Canvas(north.y - reach, south.y + reach + 1)
+  var from_west = copy spans
+  from_west.sort_by_int(span => span.west)
+  for at, span in from_west {
+    invariant canvas.north == north.y - reach and canvas.south() == south.y + reach + 1
+    invariant every x: Coordinate, y: Coordinate {
+      canvas.has(x, y) == any_reaches(from_west[..at], x, y, reach)
+    }
+
+    proof circle_fits(span, half_widths, reach)
+    canvas.paint(span.y - reach, span.west, span.east, half_widths)
+  }
+
+  canvas.finish()
 }
 
 pub spec fn Span.squared_gap(self, other: Span) -> Int {

@@ -6,6 +6,18 @@ proof fn below_root(length: Int, root: Int, squared: Int) {
   claim (square(length) <= squared) == (-root <= length <= root)
 }
 
+proof fn circle_fits(span: Span, half_widths: [u8], reach: Int) {
+  require is_circle(half_widths, reach), reach >= 0
+  claim every x: Int, y: Int {
+    canvases.is_in_shape(x, y, span.y - reach, span.west, span.east, half_widths)
+      == (span.squared_to(x, y) <= reach * reach)
+  }
+
+  prove every rows: Int {
+    if square(rows) <= reach * reach { -reach <= rows <= reach }
+  }
+}
+
 // Returns the column of the span's cell that's closest to column `x`.
 spec fn Span.closest(self, x: Int) -> Coordinate { max(@west, min(x, @east)) }
 
