@@ -3,7 +3,7 @@
 part proofs/nearest
 
 import ./ancestry { Parent }
-import ./cells { Cell, Cells, Coordinate, cell_at, last_point }
+import ./cells { Cells, Coordinate, cell_at }
 import ./distance { Direction, Reach, Span, are_within }
 import ./regions { Region }
 
@@ -70,22 +70,55 @@ data Nearest { index: Size, number: u32, squared_distance: Size }
 
 data PatchSpan { span: Span, index: Size, number: u32 }
 
-// A survey's patches, arranged so that a search only looks at the ground around its own patch.
-type Finder {
-  spans: List<PatchSpan>,  // in the order of their first cells
+// A rectangle of cells, including all four sides.
+data Bounds { west: Coordinate, north: Coordinate, east: Coordinate, south: Coordinate }
 
-  // The last cell of any span so far. Patches may overlap, so the spans' own aren't in order.
-  furthest: List<Cell>,
+fn bounds_of(span: Span) -> Bounds {
+  Bounds { west: span.west, north: span.y, east: span.east, south: span.y }
 }
-  claim @furthest.size == @spans.size
-  claim every j in 0..@spans.size {
-    every i in 0..=j {
-      @spans[i].first() <= @spans[j].first() and @spans[i].last() <= @furthest[j]
-    }
+
+fn Bounds.joined(self, other: Bounds) -> Bounds {
+  Bounds {
+    west: min(@west, other.west),
+    north: min(@north, other.north),
+    east: max(@east, other.east),
+    south: max(@south, other.south),
+  }
+}
+
+fn Bounds.squared_distance(self, span: Span) -> Int {
+  claim every inner: Span {
+    if @holds(inner) { result <= span.squared_gap(inner) }
   }
 
-fn PatchSpan.first(self) -> Cell { cell_at(@span.west, @span.y) }
-fn PatchSpan.last(self) -> Cell { cell_at(@span.east, @span.y) }
+  across = max(max(@west - span.east, span.west - @east), 0)
+  down = max(max(@north - span.y, span.y - @south), 0)
+  prove every inner: Span {
+    if @holds(inner) { across * across + down * down <= span.squared_gap(inner) }
+  } by {
+    distance.gap_is_at_least(span, inner, across, down)
+  }
+
+  across * across + down * down
+}
+
+// The spans from `start` up to `end`. If there are many, `halves` has the places of two smaller
+// groups.
+data Group { start: Size, end: Size, bounds: Bounds, halves: (Size, Size)? }
+
+const largest_undivided = 16
+
+// A survey's patches, arranged so that a search passes over whole groups of distant spans.
+type Finder {
+  spans: List<PatchSpan>,
+  groups: List<Group>,  // The last has all the spans.
+}
+  claim are_groups_of(@groups, @spans)
+  claim if @groups.last() is some(all) {
+    all.start == 0 and all.end == @spans.size
+  } else {
+    @spans.is_empty()
+  }
 
 fn Finder.new(patches: [Region]) -> Finder {
   claim lays_out(result.spans, patches)
@@ -96,17 +129,58 @@ fn Finder.new(patches: [Region]) -> Finder {
     spans.append(own.map(span => PatchSpan { span, index, number: patch.number }))
   }
 
-  spans.sort_by_int(each => each.first())
-  var furthest = List<Cell>(), reached: Cell = 0
-  for at, each in spans {
-    invariant furthest.size == at
-    invariant every i in 0..at { spans[i].last() <= reached }
+  spans.sort_by_int(each => each.z_order())
+  var groups = List<Group>()
+  if not spans.is_empty() { _ = add_group(edit groups, spans, 0, spans.size) }
+  Finder { spans, groups }
+}
 
-    reached = max(reached, each.last())
-    furthest.push(reached)
+// Takes the bits of its first column and its row in turn, so that neighbours tend to sort together.
+fn PatchSpan.z_order(self) -> u32 {
+  var key: u32 = 0
+  for bit in 0..16 {
+    key |= ((u32(@span.west) >> bit) & 1) << (2 * bit)
+    key |= ((u32(@span.y) >> bit) & 1) << (2 * bit + 1)
   }
 
-  Finder { spans, furthest }
+  key
+}
+
+// Divides spans where the highest bit of their order changes, which is a straight line on the grid.
+// If they all start at one cell, it divides them in the middle.
+fn first_half_size(spans: [PatchSpan]) -> Size {
+  require spans.size >= 2
+  claim 0 < result < spans.size
+
+  (first, last) = (spans[0].z_order(), spans[spans.size - 1].z_order())
+  size = spans.partition_point(each => (each.z_order() ^ first) < (each.z_order() ^ last))
+  if 0 < size < spans.size { size } else { spans.size / 2 }
+}
+
+// Adds a group for these spans, after its halves, and returns its place.
+fn add_group(edit groups: List<Group>, spans: [PatchSpan], start: Size, end: Size) -> Size {
+  proved require start < end <= spans.size and are_groups_of(groups, spans)
+  claim are_groups_of(groups, spans)
+  claim result == groups.size - 1 and groups[result].start == start and groups[result].end == end
+  claim (old groups).size <= result and every at, group in old groups { groups[at] == group }
+
+  var bounds = bounds_of(spans[start].span), halves: (Size, Size)? = none
+  if end - start <= largest_undivided {
+    for at in start..end {
+      invariant every done in start..at { bounds.holds(spans[done].span) }
+
+      bounds = bounds.joined(bounds_of(spans[at].span))
+    }
+  } else {
+    middle = start + first_half_size(spans[start..end])
+    first = add_group(edit groups, spans, start, middle)
+    second = add_group(edit groups, spans, middle, end)
+    bounds = groups[first].bounds.joined(groups[second].bounds)
+    halves = (first, second)
+  }
+
+  groups.push(Group { start, end, bounds, halves })
+  groups.size - 1
 }
 
 // The nearest patch within reach of `area`. A tie goes to the lower number.
@@ -123,7 +197,7 @@ fn Finder.nearest(self, area: Cells, reach: Reach) -> Nearest? {
       every each in @spans { search.rules_out(done, each) }
     }
 
-    @search_around(span, edit search)
+    if not @groups.is_empty() { @search_group(@groups.size - 1, span, edit search) }
   }
 
   prove every patches: List<Region> {
@@ -151,48 +225,28 @@ fn Search.consider(edit self, candidate: Nearest) {
   @best = candidate
 }
 
-// The closest rows come first, so that what they hold narrows the rest of the search.
-fn Finder.search_around(self, span: Span, edit search: Search) {
+fn Finder.search_group(self, place: Size, span: Span, edit search: Search) {
+  proved require place < @groups.size
   claim search.follows(old search, span, @spans)
-  claim every each in @spans { search.rules_out(span, each) }
+  claim every at in @groups[place].start..@groups[place].end { search.rules_out(span, @spans[at]) }
 
-  var rows = 0
-  while rows * rows <= search.limit {
-    invariant every each in @spans {
-      if -rows < each.span.y - span.y < rows { search.rules_out(span, each) }
-    }
-
-    across = (search.limit - rows * rows).isqrt()
-    prove every each in @spans {
-      if (each.span.y == span.y - rows or each.span.y == span.y + rows)
-          and not is_across(span, each.span, across) {
-        span.squared_gap(each.span) > search.limit
-      }
-    }
-
-    if span.y - rows >= 0 { @search_row(span, span.y - rows, across, edit search) }
-    if rows > 0 and span.y + rows <= last_point {
-      @search_row(span, span.y + rows, across, edit search)
-    }
-
-    rows += 1
-  }
-}
-
-// Considers the patches in row `y` that are at most `across` columns from the span.
-fn Finder.search_row(self, span: Span, y: Coordinate, across: Size, edit search: Search) {
-  claim search.follows(old search, span, @spans)
-  claim every each in @spans {
-    if each.span.y == y and is_across(span, each.span, across) { search.rules_out(span, each) }
+  group = @groups[place]
+  if group.bounds.squared_distance(span) > search.limit { return }
+  if group.halves is some((first, second)) {
+    // The nearer half comes first, so that what it holds narrows the search of the other.
+    is_in_order =
+      @groups[first].bounds.squared_distance(span) <= @groups[second].bounds.squared_distance(span)
+    (nearer, further) = if is_in_order { (first, second) } else { (second, first) }
+    @search_group(nearer, span, edit search)
+    @search_group(further, span, edit search)
+    return
   }
 
-  first = cell_at(max(span.west - across, 0), y)
-  last = cell_at(min(span.east + across, last_point), y)
-  start = @furthest.partition_point(cell => cell < first)
-  prove every i in 0..start { @spans[i].last() < first }
-  for at in start..@spans.size {
+  for at in group.start..group.end {
+    invariant search.follows(old search, span, @spans)
+    invariant every done in group.start..at { search.rules_out(span, @spans[done]) }
+
     each = @spans[at]
-    if each.first() > last { return }
     squared_distance = span.squared_distance(each.span)
     search.consider(Nearest { index: each.index, number: each.number, squared_distance })
   }

@@ -1,4 +1,5 @@
 import random
+import ./cells { last_point }
 import ./format
 import ./helpers { patch, rectangle, survey_file }
 
@@ -36,6 +37,13 @@ test "the end of one row is far from the start of the next" {
 test "a patch isn't hidden by the shorter ones that overlap it" {
   bar = Box { ..spot(5, 0, 0), width: 20 }
   expect nearest([bar, spot(1, 1, 0), spot(2, 2, 0), spot(3, 3, 0)], spot(0, 20, 0), 1)?.number == 5
+}
+
+test "a tie goes to the lower number, however many patches lie on one spot" {
+  lowest = each(0..100)
+  pile = List.filled_by(100, at => spot(if at == lowest { 1 } else { u32(2 + at) }, 7, 7))
+  expect nearest(pile, spot(0, 10, 11), 5)
+    == Nearest { index: lowest, number: 1, squared_distance: 25 }
 }
 
 fn Box.squared_distance(self, other: Box) -> Int {

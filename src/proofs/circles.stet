@@ -48,6 +48,20 @@ proof fn spans_are_as_near(spans: [Span], area: Cells, x: Int, y: Int, squared: 
   }
 }
 
+proof fn squares_grow(shorter: Int, length: Int) {
+  require shorter >= 0, length >= shorter or length <= -shorter
+  claim shorter * shorter <= square(length)
+}
+
+pub proof fn gap_is_at_least(first: Span, second: Span, across: Int, down: Int) {
+  require 0 <= across <= max(max(second.west - first.east, first.west - second.east), 0)
+  require 0 <= down <= max(second.y - first.y, first.y - second.y)
+  claim across * across + down * down <= first.squared_gap(second)
+
+  squares_grow(across, max(max(second.west - first.east, first.west - second.east), 0))
+  squares_grow(down, second.y - first.y)
+}
+
 proof fn closest_cells(first: Span, second: Span) {
   spec x = first.closest(second.west)
   claim first.has(x, first.y) and second.squared_to(x, first.y) == first.squared_gap(second)

@@ -15,8 +15,25 @@ spec fn lays_out(spans: [PatchSpan], patches: [Region]) -> Bool {
     }
 }
 
-spec fn is_across(span: Span, other: Span, across: Int) -> Bool {
-  other.west <= span.east + across and span.west - across <= other.east
+spec fn Bounds.holds(self, span: Span) -> Bool {
+  @west <= span.west and span.east <= @east and @north <= span.y <= @south
+}
+
+// Each group's bounds hold all of its spans, and its halves leave none of them out.
+spec fn are_groups_of(groups: [Group], spans: [PatchSpan]) -> Bool {
+  every group in groups {
+    group.end <= spans.size
+      and (every at in group.start..group.end { group.bounds.holds(spans[at].span) })
+      and if group.halves is some((first, second)) {
+        first < groups.size
+          and second < groups.size
+          and groups[first].start == group.start
+          and groups[first].end == groups[second].start
+          and groups[second].end == group.end
+      } else {
+        true
+      }
+  }
 }
 
 spec fn Search.is_as_good_as(self, squared: Int, number: Int) -> Bool {
