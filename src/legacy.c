@@ -118,9 +118,9 @@ static size_t count_before_gap(const outline *sorted, size_t count) {
   return at;
 }
 
-// Asking for a strip takes about as long as filling this many cells, and so does following each
-// byte of its outlines.
-enum { CELLS_PER_STRIP = 1 << 16, CELLS_PER_BYTE = 256 };
+// Asking for a strip, starting a row and following a byte of an outline each take about as long as
+// filling this many cells.
+enum { CELLS_PER_STRIP = 1 << 16, CELLS_PER_ROW = 64, CELLS_PER_BYTE = 256 };
 
 static void add_rows(OldSurvey *self, const outline *outlines, size_t count, int north, int south);
 
@@ -133,7 +133,8 @@ static void add_strips(OldSurvey *self, outline *outlines, size_t count) {
     widen(&whole.window, outlines[i].bounds);
   }
 
-  if (area_of(whole.window) <= CELLS_PER_STRIP + CELLS_PER_BYTE * whole.size) {
+  size_t rows = whole.window.south - whole.window.north;
+  if (area_of(whole.window) + CELLS_PER_ROW * rows <= CELLS_PER_STRIP + CELLS_PER_BYTE * whole.size) {
     keep_strip(self, whole);
     return;
   }
@@ -145,7 +146,7 @@ static void add_strips(OldSurvey *self, outline *outlines, size_t count) {
       add_strips(self, outlines + done, joined);
     }
   } else {
-    // With no gap, a single row has more steps than cells. So there are at least two rows here.
+    // Even the widest single row is kept whole, so there are at least two here.
     int middle = (whole.window.north + whole.window.south) / 2;
     add_rows(self, outlines, count, whole.window.north, middle);
     add_rows(self, outlines, count, middle, whole.window.south);

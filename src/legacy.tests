@@ -86,6 +86,7 @@ test "outlines that lie close are filled together, in any order" {
 test "outlines that lie far apart are filled apart, even with rows or columns in common" {
   expect filled([rectangle(60000, 1, 1, 2), rectangle(1, 60000, 3, 1), rectangle(0, 0, 2, 2)])
     == "##/##/###/#/#/"
+  expect filled([rectangle(0, 0, 1, 1), rectangle(0, 60000, 1, 1)]) == "#/#/"
 }
 
 test "the reader leaves an island empty, whichever way it runs" {
