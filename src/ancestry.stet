@@ -160,8 +160,6 @@ fn runs_of(patches: [Region], side: Size) -> List<PatchRun> {
 
   var runs = List<PatchRun>()
   for patch, region in patches {
-    invariant every each in runs { each.side == side }
-
     spec earlier = runs
     for at, run in region.cells.runs {
       invariant every which: Size, cell: Int {

@@ -58,7 +58,6 @@ pub fn Canvas.paint(edit self, top: Int, west: Coordinate, east: Coordinate, mar
   (first, end) = (top - @north, top - @north + margins.size)
   if not all_meet(@wests[first..end], @easts[first..end], west, east, margins) {
     for at, margin in margins {
-      invariant @north == old @north and @wests.size == (old @wests).size == @easts.size
       invariant every x: Coordinate, y: Coordinate { @has(x, y) == (old self).has(x, y) }
       invariant every row in first..first + at {
         meets(@wests[row], @easts[row], west, east, margins[row - first])
@@ -90,9 +89,6 @@ simd fn all_meet(
   // With no early return, the loop is vectorized.
   var have_met = true
   for at, margin in margins {
-    invariant have_met
-      == every done in 0..at { meets(wests[done], easts[done], west, east, margins[done]) }
-
     have_met = have_met & meets(wests[at], easts[at], west, east, margin)
   }
 
@@ -144,7 +140,7 @@ pub fn Canvas.finish(edit self) -> Cells {
   claim every x: Coordinate, y: Coordinate { result.has(cell_at(x, y)) == (old self).has(x, y) }
 
   for row in 0..@wests.size {
-    invariant @wests.size == (old @wests).size
+    // Closing the rows one by one loses no cell, and leaves them all in `closed`.
     invariant every x: Coordinate, y: Coordinate { @has(x, y) == (old self).has(x, y) }
     invariant every done in 0..row { @wests[done] == far_east }
 

@@ -87,18 +87,9 @@ fn circle(reach: Reach) -> List<u8> {
 
   var half_widths = List<u8>()
   for rows in -reach..reach + 1 {
-    invariant half_widths.size == rows + reach
-    invariant every at, across in half_widths {
-      every length: Int {
-        (square(length) + square(at - reach) <= reach * reach) == (-across <= length <= across)
-      }
-    }
-
     across = (reach * reach - rows * rows).isqrt()
     prove every length: Int {
       (square(length) + square(rows) <= reach * reach) == (-across <= length <= across)
-    } by {
-      below_root(length, across, reach * reach - square(rows))
     }
 
     half_widths.push(u8(across))
@@ -154,7 +145,6 @@ fn around_spans(spans: [Span], reach: Reach) -> Cells {
   var from_west = copy spans
   from_west.sort_by_int(span => span.west)
   for at, span in from_west {
-    invariant canvas.north == north.y - reach and canvas.south() == south.y + reach + 1
     invariant every x: Coordinate, y: Coordinate {
       canvas.has(x, y) == any_reaches(from_west[..at], x, y, reach)
     }

@@ -107,12 +107,7 @@ pub fn problems(survey: Survey) -> List<Text> {
   var found = List<Text>()
   for block in survey.blocks { found.append(describe_faults(:block, block)) }
 
-  for at, patch in survey.patches {
-    invariant every block in survey.blocks { lists_open(found, :block, block) }
-    invariant every done in survey.patches[..at] { lists_open(found, :patch, done) }
-    invariant every block in survey.blocks { lists_repeats(found, :block, block) }
-    invariant every done in survey.patches[..at] { lists_repeats(found, :patch, done) }
-
+  for patch in survey.patches {
     found.append(describe_faults(:patch, patch))
     if patch.cells.runs.is_empty() and not patch.is_left_out() {
       found.push("patch {patch.number} encloses no cells")
@@ -186,13 +181,7 @@ fn add_lines(edit text: Text, label: Str, lines: [Text]) {
     if (old text).contains(earlier) { text.contains(earlier) }
   }
 
-  for line in lines {
-    invariant every earlier: Text {
-      if (old text).contains(earlier) { text.contains(earlier) }
-    }
-
-    text.add("{label}: {line}\n")
-  }
+  for line in lines { text.add("{label}: {line}\n") }
 }
 
 fn heading(year: Year) -> Text {

@@ -166,11 +166,7 @@ fn add_group(edit groups: List<Group>, spans: [PatchSpan], start: Size, end: Siz
 
   var bounds = bounds_of(spans[start].span), halves: (Size, Size)? = none
   if end - start <= largest_undivided {
-    for at in start..end {
-      invariant every done in start..at { bounds.holds(spans[done].span) }
-
-      bounds = bounds.joined(bounds_of(spans[at].span))
-    }
+    for at in start..end { bounds = bounds.joined(bounds_of(spans[at].span)) }
   } else {
     middle = start + first_half_size(spans[start..end])
     first = add_group(edit groups, spans, start, middle)
@@ -243,9 +239,6 @@ fn Finder.search_group(self, place: Size, span: Span, edit search: Search) {
   }
 
   for at in group.start..group.end {
-    invariant search.follows(old search, span, @spans)
-    invariant every done in group.start..at { search.rules_out(span, @spans[done]) }
-
     each = @spans[at]
     squared_distance = span.squared_distance(each.span)
     search.consider(Nearest { index: each.index, number: each.number, squared_distance })

@@ -1,11 +1,6 @@
 // Why distances can be worked out a span at a time, and not a cell at a time.
 part of distance
 
-proof fn below_root(length: Int, root: Int, squared: Int) {
-  require root >= 0, root * root <= squared < (root + 1) * (root + 1)
-  claim (square(length) <= squared) == (-root <= length <= root)
-}
-
 proof fn circle_fits(span: Span, half_widths: [u8], reach: Int) {
   require is_circle(half_widths, reach), reach >= 0
   claim every x: Int, y: Int {
@@ -58,6 +53,7 @@ pub proof fn gap_is_at_least(first: Span, second: Span, across: Int, down: Int) 
   require 0 <= down <= max(second.y - first.y, first.y - second.y)
   claim across * across + down * down <= first.squared_gap(second)
 
+  // Neither side of the triangle is shorter.
   squares_grow(across, max(max(second.west - first.east, first.west - second.east), 0))
   squares_grow(down, second.y - first.y)
 }

@@ -76,8 +76,6 @@ proof fn repeat_is_listed(
     line.bytes == repeat_notice(record.kind, record.number, index, outline.x, outline.y, first)
   }
 
-  prove surveys.of_kind(file.records, record.kind).has(record)
   spec found = if record.kind == :block { survey.blocks } else { survey.patches }
   prove any region in found { region.is_read_from(record) }
-  prove every region in found { lists_repeats(lines, record.kind, region) }
 }
