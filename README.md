@@ -120,13 +120,19 @@ cells. So cells that share an edge are 1 apart, and cells that touch at a corner
   If just the west side of a 10 by 10 patch was stored, 90 of its cells are called new the next year.
 - **Every overlapping pair of patches gets a line.** A faulty file with 3,000 patches on one spot gives
   4.5 million lines, and takes 630 MB.
+- **A hundred or so records that each go round most of the grid take minutes.** In each row, the old
+  reader visits every cell between an outline's two outer sides, even if the record is hollow. A block
+  as large as the grid adds about 1.5 seconds, and 100 nested frames of nearly that size take 2 minutes.
 
-Two surveys with 150,000 patches between them take about a second. The old reader visits every cell
-of the rectangle around outlines that have rows in common. So scattered pieces cost little, but a
-record whose outlines cross every row and span the grid's width adds about three seconds.
+Otherwise, the time mostly follows the length of the outlines. These are from `stet build`:
 
-Three surveys of 100,000 small patches take about 5 seconds, or 7 to 10 with a reach of 20, or 20 to
-30 with a reach of 200.
+| Input | No reach | `--reach 200` |
+|-|-|-|
+| One survey in 200 diagonal strips, each of 30,000 rows | 10 s | 7 s |
+| One survey of 100 patches, each in 3,000 scattered pieces | 8 s | 7 s |
+| Three surveys of 100,000 patches of 3 by 3 | 2 s | 3 s |
+| Three surveys of 100,000 patches of 30 by 30 | 9 s | 14 s |
+| Three maps of 3,000 by 3,000, with a random 30% damaged | 8 s | 10 s |
 
 A series of 150 cloudy surveys of 1,600 patches each takes about 3 seconds, as do 65,536 surveys of
 one patch. Looking back costs most when each survey covers ground that no other does.
@@ -135,29 +141,32 @@ one patch. Looking back costs most when each survey covers ground that no other 
 These rules hold for any survey records, with any reach or none. They're about runs that finish, and
 don't rule out a panic.
 
-Only the last rule is proved of what's printed. The others are proved of the calculation behind the
+Only the last two rules are proved of what's printed. The others are proved of the calculation behind the
 report (`history.follow`). Turning a file's bytes into records, accepting every good file, handing
 the surveys and the reach to that calculation, and putting its answers into words are only tested.
 - **Area.** A patch's cells are exactly those inside an odd number of its outlines, so an island's
   are excluded. Its area is the count of those cells. A survey's total counts each damaged cell once.
 - **Bad outlines.** A patch or block is left out, and has no cells, exactly when one of its outlines
   fails to close or leaves the grid. A patch that's left out puts ground *in doubt*: the rectangle
-  around each of its outlines, and one cell beyond. No other ground is in doubt.
+  around each of its outlines, and one cell beyond. So does a repeated outline of a patch or block that
+  isn't left out. No other ground is in doubt, and a survey's healthy ground has none that is.
 - **New damage.** A cell is counted as new exactly when it's damaged now, the survey before is from
   the previous year, and in that file the cell lay in a surveyed block, in no patch, and outside the
   ground that's in doubt. A patch is only called a new outbreak if all of it is new.
 - **Lasting damage.** A damaged cell is counted as lasting exactly when the latest earlier survey that
   saw it found it damaged. The cells that are neither new nor lasting are undated, so the three add
   up to the area, for each patch and each survey.
-- **Seen again.** A patch is called that exactly when it has a lasting cell, and no parent or source.
-  Its `since` is then itself. No patch with a lasting cell is called first seen.
+- **Seen again.** A patch is called that exactly when it has a lasting cell and no parent. Its `since`
+  is then itself. No patch with a lasting cell is called first seen, or has a source.
 - **Parents.** A patch's parents are exactly the patches of the survey before that share a cell with
   it, each with the count of those cells. A file that gives two patches the same number is refused.
   A patch is called "merged" or "split and merged" exactly when it lists several parents, and is only
   said to have spread if some of it is new.
-- **Sources.** With a reach, a patch with no parent has a source exactly when a patch of the survey
-  before is within reach. The source is the nearest one by exact distance, with a tie going to the
-  lower number. No other patch has a source, and just those with one are called near.
+- **Sources.** With a reach, a patch with no parent and no lasting cell has a source exactly when a
+  patch of the survey before is within reach. The source is the nearest one by exact distance, with a
+  tie going to the lower number. No other patch has a source, and just those with one are called near.
+- **Moving on.** A patch's `Cells found healthy` is the exact count, and the words "moved on" are only
+  chosen if that's above 0. Putting them on that patch's line is only tested.
 - **Outbreaks.** With a reach, a patch that's all new, with no parent and no source, is called a new
   outbreak if every cell of the grid within reach was surveyed and healthy last year, and otherwise
   "source unknown". No other patch is called either. Without a reach, none is "source unknown".
@@ -167,22 +176,26 @@ the surveys and the reach to that calculation, and putting its answers into word
   can't write, it reads every file, and what it prints names each open outline by its record, place
   and start, and says that it doesn't close. If there is one, the exit code isn't 0. Listing it under
   the right year is only tested, as is reporting a closed outline that leaves the grid.
+- **Repeats are reported.** In the same way, it names each repeated outline of a record that isn't left
+  out, with its first copy, and the exit code isn't 0. Their order, and listing no repeat that isn't
+  one, are only tested.
 
 ## What's checked on every run
-- The old reader fills the same cells, and the old writer's outlines of them read back unchanged.
+- The old reader fills the same cells, and the old writer's outlines of them read back unchanged. The
+  reader is given each record in rectangles, which leave out ground that lies outside all of its outlines.
 - The surveys are in order of year before they're compared.
 
 ## What's only tested
 A plain model (src/model.tests) works on 7 by 7 cells. It's given random maps that the old writer
-traced, and random files (src/sketches.tests) with bad outlines, overlapping patches, several blocks
-and shuffled records, against each edge of the grid. The whole command is run on those files too.
-Each is tried without a reach and with five. That covers:
+traced, and random files (src/sketches.tests) with bad or repeated outlines, overlapping patches,
+several blocks and shuffled records, against each edge of the grid. The whole command is run on
+those files too. Each is tried without a reach and with five. That covers:
 - Parsing a file's bytes into records.
 - Counting islands, naming the earliest ancestor, telling whether a parent split, listing no parent
-  twice, and listing the patches that have no descendant, with their `Cells found healthy`.
-- A source's direction, taking its `since`, listing where it moved on to, and that a reach changes no
+  twice, and listing the patches that have no descendant.
+- A source's direction, taking its `since`, listing its patches, and that a reach changes no
   island, split or problem.
-- Finding and wording the problems other than open outlines, and listing no problem that isn't there.
+- Finding and wording the problems other than open or repeated outlines, and listing none that isn't there.
 - That each year's section gets that year's figures and problems.
 
 Examples cover the rest: the report's wording and layout, refusals and the other exit codes, noticing
