@@ -14,7 +14,10 @@ def squares_of_30(east):
 
 # At the greatest reach, 100,000 large squares move east each year.
 text = report(*map(squares_of_30, [0, 33, 66]), options=["--reach", "200"], seconds=PATIENCE)
-assert text.count(f"At risk: {40100 * 25100 - 90000000} cells") == 3
+for east in [0, 33, 66]:
+    # Only the block's south-east corner is out of reach.
+    safe = sum(x * x + y * y > 200 * 200 for x in range(171 - east) for y in range(171))
+    assert f"At risk: {40100 * 25100 - 90000000 - safe} cells" in text
 assert text.count("New within reach: 90000000 of 90000000") == 2
 assert text.count("(4 cells E)") == text.count("moved on to") == 200000
 
