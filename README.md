@@ -124,12 +124,13 @@ cells. So cells that share an edge are 1 apart, and cells that touch at a corner
   reader visits every cell between an outline's two outer sides, even if the record is hollow. A block
   as large as the grid adds about 1.5 seconds, and 100 nested frames of nearly that size take 2 minutes.
 
-Otherwise, the time mostly follows the length of the outlines. These are from `stet build`:
+Otherwise, the time mostly follows the length of the outlines. These times are from `stet build`, and
+vary by a fifth or so from run to run.
 
 | Input | No reach | `--reach 200` |
 |-|-|-|
-| One survey in 200 diagonal strips, each of 30,000 rows | 10 s | 7 s |
-| One survey of 100 patches, each in 3,000 scattered pieces | 8 s | 7 s |
+| One survey in 200 diagonal strips, each of 30,000 rows | 10 s | 10 s |
+| One survey of 100 patches, each in 3,000 scattered pieces | 8 s | 9 s |
 | Three surveys of 100,000 patches of 3 by 3 | 2 s | 3 s |
 | Three surveys of 100,000 patches of 30 by 30 | 9 s | 14 s |
 | Three maps of 3,000 by 3,000, with a random 30% damaged | 8 s | 10 s |
