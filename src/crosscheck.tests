@@ -1,8 +1,8 @@
 import random
-import ./helpers { block, outline, patch, rectangle, survey_file }
+import ./helpers { block, one_patch, outline, patch, read_survey, rectangle, survey_file }
 import ./outlines { Step }
 
-fn check(file: [u8]) -> List<Disagreement> { disagreements(file, Survey(format.parse(file))) }
+fn check(file: [u8]) -> List<Disagreement> { disagreements(file, read_survey(file)) }
 
 fn square_file(side: Size) -> List<u8> {
   survey_file(2024, [block(1, [rectangle(0, 0, 9, 9)]), patch(5, [rectangle(1, 1, side, side)])])
@@ -59,11 +59,11 @@ test "the old and new readers refuse the same files" (position: u16, byte: u8) {
 }
 
 test "cells that the old reader doesn't fill are noticed" {
-  expect disagreements(square_file(3), Survey(format.parse(square_file(2)))) == [:filled(:patch, 5)]
+  expect disagreements(square_file(3), read_survey(square_file(2))) == [:filled(:patch, 5)]
 }
 
 test "records that the old reader doesn't find are noticed" {
-  survey = Survey(format.parse(square_file(2)))
+  survey = read_survey(square_file(2))
   expect disagreements(survey_file(2024, [block(1, [rectangle(0, 0, 9, 9)])]), survey) == [:records]
   expect disagreements("junk", survey) == [:refused("the old reader can't read the file")]
 }
@@ -75,12 +75,10 @@ test "a wrong trace is noticed" {
   expect check(square_file(2)) == [:retraced(:block, 1)]
 }
 
-fn one_patch(outlines: [List<u8>]) -> List<u8> { survey_file(2024, [patch(5, outlines)]) }
-
 test "cells that have moved are noticed, though the area is the same" {
   file = one_patch([rectangle(1, 1, 2, 2)])
   moved = one_patch([rectangle(2, 1, 2, 2)])
-  expect disagreements(moved, Survey(format.parse(file))) == [:filled(:patch, 5)]
+  expect disagreements(moved, read_survey(file)) == [:filled(:patch, 5)]
   Legacy.write.answer_next(moved)
   expect check(file) == [:retraced(:patch, 5)]
 }
@@ -88,8 +86,8 @@ test "cells that have moved are noticed, though the area is the same" {
 test "an open outline isn't taken for an empty one, though neither has cells" {
   empty = one_patch([outline(1, 1, "SN")])
   open = one_patch([outline(1, 1, "S")])
-  expect disagreements(open, Survey(format.parse(empty))) == [:filled(:patch, 5)]
-  expect disagreements(empty, Survey(format.parse(open))) == [:filled(:patch, 5)]
+  expect disagreements(open, read_survey(empty)) == [:filled(:patch, 5)]
+  expect disagreements(empty, read_survey(open)) == [:filled(:patch, 5)]
   Legacy.write.answer_next(open)
   expect check(empty) == [:retraced(:patch, 5)]
 }
@@ -113,12 +111,14 @@ fn cells_visited(file: [u8]) -> Int {
 
 type Column = u16 where it <= 65527
 type Row = u16 where it <= 500  // So they often have rows in common.
-data Plot { x: Column, y: Row, width: Near, height: Near }
+data Piece { x: Column, y: Row, width: Near, height: Near }
 
-test "the old reader's work follows the outlines, however far apart they lie" (plots: List<Plot>) {
-  outlines = plots.map(plot => rectangle(plot.x, plot.y, plot.width, plot.height))
+test "the old reader's work follows the outlines, however far apart they lie" (
+  pieces: List<Piece>,
+) {
+  outlines = pieces.map(piece => rectangle(piece.x, piece.y, piece.width, piece.height))
   expect check(one_patch(outlines)) == []
-  expect cells_visited(one_patch(outlines)) <= 65535 * plots.sum(plot => plot.height)
+  expect cells_visited(one_patch(outlines)) <= 65535 * pieces.sum(piece => piece.height)
 }
 
 // A thin strip at any slant. It lies in the grid's north-west square of `side` by `side` cells.

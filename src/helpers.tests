@@ -1,4 +1,7 @@
-// Builds survey files by hand, as legacy/outline.h describes them.
+// Builds survey files by hand, as legacy/outline.h describes them, and reads them back.
+import ./format
+import ./regions { Region }
+import ./surveys { Survey }
 
 // `steps` has a letter for each step, as in "SENW".
 pub fn outline(x: u16, y: u16, steps: Str) -> List<u8> {
@@ -33,4 +36,20 @@ pub fn block(number: u32, outlines: [List<u8>]) -> List<u8> { record('S', number
 
 pub fn survey_file(year: u16, records: [List<u8>]) -> List<u8> {
   concat(["BPO1", year.be_bytes(), u32(records.size).be_bytes(), records.join([])])
+}
+
+// A file whose only record is patch 5.
+pub fn one_patch(outlines: [List<u8>]) -> List<u8> { survey_file(2024, [patch(5, outlines)]) }
+
+pub fn read_survey(file: [u8]) -> Survey { Survey(format.parse(file)) }
+
+pub fn survey_of(year: u16, records: [List<u8>]) -> Survey {
+  read_survey(survey_file(year, records))
+}
+
+// A patch that's one rectangle.
+pub data Plot { number: u32 = 1, x: Int, y: Int, width: Size = 1, height: Size = 1 }
+
+pub fn Plot.region(self) -> Region {
+  survey_of(0, [patch(@number, [rectangle(u16(@x), u16(@y), @width, @height)])]).patches[0]
 }

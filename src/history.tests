@@ -1,5 +1,4 @@
-import ./format
-import ./helpers { block, outline, patch, rectangle, survey_file }
+import ./helpers { block, outline, patch, rectangle, survey_of }
 
 // Each row is a year, from 2021. A digit is a cell of that patch, and a space wasn't surveyed.
 fn history_of(rows: [Str], reach: Reach? = none) -> List<Year> {
@@ -11,7 +10,7 @@ fn history_of(rows: [Str], reach: Reach? = none) -> List<Year> {
         records.push(patch(digit - '0', squares(row, mark => mark == digit)))
       }
 
-      Survey(format.parse(survey_file(u16(2021 + at), records)))
+      survey_of(u16(2021 + at), records)
     }),
     reach,
   )
@@ -90,7 +89,7 @@ test "a patch that ends is only healthy where it was surveyed again" {
 test "a patch on an island isn't part of the island" {
   ring = patch(1, [rectangle(0, 0, 5, 5), rectangle(1, 1, 3, 3)])
   records = [block(1, [rectangle(0, 0, 5, 5)]), ring, patch(2, [rectangle(2, 2, 1, 1)])]
-  survey = Survey(format.parse(survey_file(2024, records)))
+  survey = survey_of(2024, records)
   expect follow([survey])[0].patches
       .map(each => (each.damage.area, each.islands, each.island_cells))
     == [(16, 1, 8), (1, 0, 0)]
@@ -99,7 +98,7 @@ test "a patch on an island isn't part of the island" {
 // The count and the area of the islands in a ring whose hole is the 3 by 3 cells from (1, 1).
 fn ring_islands(others: [List<u8>]) -> (Int, Int) {
   ring = patch(1, [rectangle(0, 0, 5, 5), rectangle(1, 1, 3, 3)])
-  found = follow([Survey(format.parse(survey_file(2024, [ring] + others)))])[0].patches[0]
+  found = follow([survey_of(2024, [ring] + others)])[0].patches[0]
   (found.islands, found.island_cells)
 }
 
@@ -135,8 +134,8 @@ test "a moving front keeps its earliest ancestor" {
 // The origin of a new cell at (x, y), when all of the grid but the cell at `gap` was surveyed.
 fn origin_at(x: u16, y: u16, gap: (u16, u16), reach: Reach) -> Origin {
   ground = block(1, [rectangle(0, 0, 65535, 65535), rectangle(gap.0, gap.1, 1, 1)])
-  files = [survey_file(2023, [ground]), survey_file(2024, [patch(1, [rectangle(x, y, 1, 1)])])]
-  follow(files.map(file => Survey(format.parse(file))), reach)[1].patches[0].origin
+  series = [survey_of(2023, [ground]), survey_of(2024, [patch(1, [rectangle(x, y, 1, 1)])])]
+  follow(series, reach)[1].patches[0].origin
 }
 
 test "one cell that wasn't surveyed leaves the source unknown, if it's within reach" {

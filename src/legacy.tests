@@ -1,34 +1,32 @@
 // These tests call the real C code.
-import ./helpers { block, outline, patch, rectangle, survey_file }
+import ./helpers { block, one_patch, outline, patch, rectangle, survey_file }
 
 fn traced(spans: [(u16, u16, u16)]) -> List<u8> {
   rows = spans.map(((y, west, east)) => Span { y, west, east })
-  Legacy.write(2024, [Shape { is_patch: true, number: 7, spans: rows }])
+  Legacy.write(2024, [Shape { is_patch: true, number: 5, spans: rows }])
 }
-
-fn file_of(outlines: [List<u8>]) -> List<u8> { survey_file(2024, [patch(7, outlines)]) }
 
 test "the writer's bytes for one cell" {
   expect traced([(2, 1, 2)]) == concat([
     "BPO1",
     [7, 232, 0, 0, 0, 1],
-    ['P', 0, 0, 0, 7, 0, 0, 0, 1],
+    ['P', 0, 0, 0, 5, 0, 0, 0, 1],
     [0, 1, 0, 2, 0, 0, 0, 4, 0b01_10_00_11],
   ])
 }
 
 test "the writer traces an island the other way round" {
   expect traced([(0, 0, 3), (1, 0, 1), (1, 2, 3), (2, 0, 3)])
-    == file_of([rectangle(0, 0, 3, 3), outline(2, 1, "SWNE")])
+    == one_patch([rectangle(0, 0, 3, 3), outline(2, 1, "SWNE")])
 }
 
 test "the writer gives cells that touch at a corner one outline" {
-  expect traced([(0, 0, 1), (1, 1, 2)]) == file_of([outline(0, 0, "SESENWNW")])
-  expect traced([(0, 0, 1), (0, 2, 3)]) == file_of([rectangle(0, 0, 1, 1), rectangle(2, 0, 1, 1)])
+  expect traced([(0, 0, 1), (1, 1, 2)]) == one_patch([outline(0, 0, "SESENWNW")])
+  expect traced([(0, 0, 1), (0, 2, 3)]) == one_patch([rectangle(0, 0, 1, 1), rectangle(2, 0, 1, 1)])
 }
 
 test "the writer reaches the grid's far corner" {
-  expect traced([(65534, 0, 65535)]) == file_of([rectangle(0, 65534, 65535, 1)])
+  expect traced([(65534, 0, 65535)]) == one_patch([rectangle(0, 65534, 65535, 1)])
 }
 
 test "the writer marks surveyed ground, even if there is none" {
@@ -45,7 +43,7 @@ test "the writer refuses spans that are empty, touching, out of order or off the
 
 // Draws the cells that the old reader fills for one patch, with a slash after each row.
 fn filled(outlines: [List<u8>]) -> Text {
-  survey = OldSurvey.open(file_of(outlines))
+  survey = OldSurvey.open(one_patch(outlines))
   var picture = ""
   for strip in survey.records()[0].strips {
     spans = survey.fill(strip.index)
@@ -104,7 +102,7 @@ test "the reader fills nothing if an outline is open or leaves the grid" {
 }
 
 test "the reader refuses a file that is cut short or too long" {
-  file = file_of([rectangle(0, 0, 3, 3)])
+  file = one_patch([rectangle(0, 0, 3, 3)])
   expect OldSurvey.open(file[..each(0..file.size)]) fails glue.LibraryError { .. }
   expect OldSurvey.open(concat([file, [0]])) fails glue.LibraryError { .. }
 }

@@ -226,16 +226,25 @@ test "an island is at risk, and new cells are only counted a year on" with scena
   })
 }
 
-// A square in the north-west of the grid was surveyed.
-fn write_survey(year: u16, side: Size, patches: [List<u8>]) {
-  write_file("{year}.bpo", survey_file(year, [block(1, [rectangle(0, 0, side, side)])] + patches))
+// Writes YEAR.bpo, whose one block has the outline `ground`.
+fn write_survey(year: u16, ground: List<u8>, patches: [List<u8>]) {
+  write_file("{year}.bpo", survey_file(year, [block(1, [ground])] + patches))
 }
+
+// A square of forest in the north-west of the grid.
+fn whole(side: u16) -> List<u8> { rectangle(0, 0, side, side) }
+
+// What's left of that square when a cloud hides its west half.
+fn east_half(side: u16) -> List<u8> { rectangle(side / 2, 0, side / 2, side) }
 
 test "a front is followed from year to year" with scenarios {
   with_tool(() => {
-    write_survey(2049, 20, [patch(1, [rectangle(2, 2, 3, 3)])])
-    write_survey(2050, 20, [patch(1, [rectangle(5, 2, 1, 3)]), patch(2, [rectangle(1, 1, 1, 1)])])
-    write_survey(2051, 20, [patch(3, [rectangle(5, 2, 2, 3)])])
+    write_survey(2049, whole(20), [patch(1, [rectangle(2, 2, 3, 3)])])
+    write_survey(2050, whole(20), [
+      patch(1, [rectangle(5, 2, 1, 3)]),
+      patch(2, [rectangle(1, 1, 1, 1)]),
+    ])
+    write_survey(2051, whole(20), [patch(3, [rectangle(5, 2, 2, 3)])])
     expect run_command("report --reach 1 2049.bpo 2050.bpo 2051.bpo") == CommandResult {
       stdout: """
         Survey 2049, the first
@@ -271,8 +280,8 @@ test "a front is followed from year to year" with scenarios {
 
 test "a source moves on to its patches in the table's order" with scenarios {
   with_tool(() => {
-    write_survey(2049, 20, [patch(1, [rectangle(6, 6, 1, 1)])])
-    write_survey(2050, 20, [
+    write_survey(2049, whole(20), [patch(1, [rectangle(6, 6, 1, 1)])])
+    write_survey(2050, whole(20), [
       patch(3, [rectangle(9, 10, 2, 1)]),
       patch(1, [rectangle(6, 12, 1, 1)]),
       patch(2, [rectangle(5, 5, 1, 1)]),
@@ -304,13 +313,16 @@ test "a source moves on to its patches in the table's order" with scenarios {
 
 test "the nearest patch is the source, and then the one with the lower number" with scenarios {
   with_tool(() => {
-    write_survey(2049, 20, [
+    write_survey(2049, whole(20), [
       patch(7, [rectangle(3, 3, 1, 1)]),
       patch(4, [rectangle(7, 3, 1, 1)]),
       patch(1, [rectangle(3, 12, 1, 1)]),
       patch(9, [rectangle(7, 13, 1, 1)]),
     ])
-    write_survey(2050, 20, [patch(1, [rectangle(5, 3, 1, 1)]), patch(2, [rectangle(5, 13, 1, 1)])])
+    write_survey(2050, whole(20), [
+      patch(1, [rectangle(5, 3, 1, 1)]),
+      patch(2, [rectangle(5, 13, 1, 1)]),
+    ])
     expect run_command("report --reach 3 2049.bpo 2050.bpo") == CommandResult {
       stdout: """
         Survey 2049, the first
@@ -343,8 +355,11 @@ test "the nearest patch is the source, and then the one with the lower number" w
 
 test "sources are found after a missing year, and may have no direction" with scenarios {
   with_tool(() => {
-    write_survey(2049, 20, [patch(1, [rectangle(2, 2, 3, 3)]), patch(2, [rectangle(12, 12, 2, 2)])])
-    write_survey(2051, 20, [
+    write_survey(2049, whole(20), [
+      patch(1, [rectangle(2, 2, 3, 3)]),
+      patch(2, [rectangle(12, 12, 2, 2)]),
+    ])
+    write_survey(2051, whole(20), [
       patch(1, [rectangle(2, 2, 1, 3)]),
       patch(2, [rectangle(6, 4, 1, 1)]),
       patch(3, [rectangle(11, 11, 4, 4), rectangle(12, 12, 2, 2)]),
@@ -379,8 +394,8 @@ test "sources are found after a missing year, and may have no direction" with sc
 test "an outbreak needs all within reach to have been surveyed, as far as the grid goes"
     with scenarios {
   with_tool(() => {
-    write_survey(2049, 10, [patch(1, [rectangle(9, 9, 1, 1)])])
-    write_survey(2050, 20, [
+    write_survey(2049, whole(10), [patch(1, [rectangle(9, 9, 1, 1)])])
+    write_survey(2050, whole(20), [
       patch(1, [rectangle(0, 0, 1, 1)]),
       patch(2, [rectangle(8, 2, 1, 1)]),
       patch(3, [rectangle(7, 4, 1, 1)]),
@@ -416,8 +431,11 @@ test "an outbreak needs all within reach to have been surveyed, as far as the gr
 
 test "ground in doubt within reach leaves the source unknown" with scenarios {
   with_tool(() => {
-    write_survey(2049, 20, [patch(1, [outline(5, 5, "SSEENNW")])])
-    write_survey(2050, 20, [patch(1, [rectangle(9, 5, 1, 1)]), patch(2, [rectangle(10, 7, 1, 1)])])
+    write_survey(2049, whole(20), [patch(1, [outline(5, 5, "SSEENNW")])])
+    write_survey(2050, whole(20), [
+      patch(1, [rectangle(9, 5, 1, 1)]),
+      patch(2, [rectangle(10, 7, 1, 1)]),
+    ])
     expect run_command("report --reach 2 2049.bpo 2050.bpo") == CommandResult {
       exit_code: 1,
       stdout: """
@@ -441,16 +459,14 @@ test "ground in doubt within reach leaves the source unknown" with scenarios {
   })
 }
 
-// A cloud hid the west half of a square of 20 by 20 cells.
-fn write_cloudy_survey(year: u16, patches: [List<u8>]) {
-  write_file("{year}.bpo", survey_file(year, [block(1, [rectangle(10, 0, 10, 20)])] + patches))
-}
-
 test "a patch that a cloud hid is seen again" with scenarios {
   with_tool(() => {
-    write_survey(2049, 20, [patch(1, [rectangle(2, 2, 3, 3)])])
-    write_cloudy_survey(2050, [])
-    write_survey(2051, 20, [patch(4, [rectangle(2, 2, 3, 3)]), patch(5, [rectangle(15, 15, 1, 1)])])
+    write_survey(2049, whole(20), [patch(1, [rectangle(2, 2, 3, 3)])])
+    write_survey(2050, east_half(20), [])
+    write_survey(2051, whole(20), [
+      patch(4, [rectangle(2, 2, 3, 3)]),
+      patch(5, [rectangle(15, 15, 1, 1)]),
+    ])
     expect run_command("report 2049.bpo 2050.bpo 2051.bpo") == CommandResult {
       stdout: """
         Survey 2049, the first
@@ -478,9 +494,9 @@ test "a patch that a cloud hid is seen again" with scenarios {
 
 test "a half-hidden patch is dated cell by cell" with scenarios {
   with_tool(() => {
-    write_survey(2049, 20, [patch(1, [rectangle(8, 2, 4, 2)])])
-    write_cloudy_survey(2050, [patch(1, [rectangle(10, 2, 2, 2)])])
-    write_survey(2051, 20, [patch(1, [rectangle(8, 2, 5, 2)])])
+    write_survey(2049, whole(20), [patch(1, [rectangle(8, 2, 4, 2)])])
+    write_survey(2050, east_half(20), [patch(1, [rectangle(10, 2, 2, 2)])])
+    write_survey(2051, whole(20), [patch(1, [rectangle(8, 2, 5, 2)])])
     expect run_command("report 2049.bpo 2050.bpo 2051.bpo") == CommandResult {
       stdout: """
         Survey 2049, the first
@@ -508,9 +524,9 @@ test "a half-hidden patch is dated cell by cell" with scenarios {
 
 test "ground in doubt is looked past too" with scenarios {
   with_tool(() => {
-    write_survey(2049, 20, [patch(1, [rectangle(5, 5, 2, 2)])])
-    write_survey(2050, 20, [patch(1, [outline(5, 5, "SSEENNW")])])
-    write_survey(2051, 20, [patch(1, [rectangle(5, 5, 2, 2)])])
+    write_survey(2049, whole(20), [patch(1, [rectangle(5, 5, 2, 2)])])
+    write_survey(2050, whole(20), [patch(1, [outline(5, 5, "SSEENNW")])])
+    write_survey(2051, whole(20), [patch(1, [rectangle(5, 5, 2, 2)])])
     expect run_command("report 2049.bpo 2050.bpo 2051.bpo") == CommandResult {
       exit_code: 1,
       stdout: """
@@ -539,13 +555,13 @@ test "ground in doubt is looked past too" with scenarios {
 
 test "looking back goes past several surveys and missing years" with scenarios {
   with_tool(() => {
-    write_file("2049.bpo", survey_file(2049, [
-      block(1, [rectangle(0, 0, 5, 20)]),
-      patch(1, [rectangle(2, 2, 3, 3)]),
-    ]))
-    write_cloudy_survey(2050, [])
-    write_cloudy_survey(2051, [])
-    write_survey(2054, 20, [patch(1, [rectangle(2, 2, 4, 3)]), patch(2, [rectangle(7, 12, 2, 1)])])
+    write_survey(2049, rectangle(0, 0, 5, 20), [patch(1, [rectangle(2, 2, 3, 3)])])
+    write_survey(2050, east_half(20), [])
+    write_survey(2051, east_half(20), [])
+    write_survey(2054, whole(20), [
+      patch(1, [rectangle(2, 2, 4, 3)]),
+      patch(2, [rectangle(7, 12, 2, 1)]),
+    ])
     expect run_command("report 2054.bpo 2049.bpo 2051.bpo 2050.bpo") == CommandResult {
       stdout: """
         Survey 2049, the first
@@ -577,9 +593,9 @@ test "looking back goes past several surveys and missing years" with scenarios {
 
 test "a patch that's seen again may be partly new" with scenarios {
   with_tool(() => {
-    write_survey(2049, 20, [patch(1, [rectangle(7, 2, 4, 2)])])
-    write_cloudy_survey(2050, [])
-    write_survey(2051, 20, [patch(1, [rectangle(7, 2, 4, 2)])])
+    write_survey(2049, whole(20), [patch(1, [rectangle(7, 2, 4, 2)])])
+    write_survey(2050, east_half(20), [])
+    write_survey(2051, whole(20), [patch(1, [rectangle(7, 2, 4, 2)])])
     expect run_command("report 2049.bpo 2050.bpo 2051.bpo") == CommandResult {
       stdout: """
         Survey 2049, the first
@@ -606,9 +622,15 @@ test "a patch that's seen again may be partly new" with scenarios {
 
 test "a hidden patch is seen again, even within reach of another" with scenarios {
   with_tool(() => {
-    write_survey(2049, 20, [patch(1, [rectangle(2, 2, 3, 3)]), patch(2, [rectangle(8, 10, 1, 1)])])
-    write_cloudy_survey(2050, [patch(7, [rectangle(10, 10, 1, 1)])])
-    write_survey(2051, 20, [patch(1, [rectangle(2, 2, 3, 3)]), patch(2, [rectangle(8, 10, 1, 1)])])
+    write_survey(2049, whole(20), [
+      patch(1, [rectangle(2, 2, 3, 3)]),
+      patch(2, [rectangle(8, 10, 1, 1)]),
+    ])
+    write_survey(2050, east_half(20), [patch(7, [rectangle(10, 10, 1, 1)])])
+    write_survey(2051, whole(20), [
+      patch(1, [rectangle(2, 2, 3, 3)]),
+      patch(2, [rectangle(8, 10, 1, 1)]),
+    ])
     expect run_command("report --reach 2 2049.bpo 2050.bpo 2051.bpo") == CommandResult {
       stdout: """
         Survey 2049, the first
@@ -648,8 +670,8 @@ fn square() -> List<u8> { rectangle(10, 10, 10, 10) }
 
 test "an outline that's stored twice is reported, and its ground is in doubt" with scenarios {
   with_tool(() => {
-    write_survey(2049, 40, [patch(1, [square(), square(), rectangle(30, 10, 2, 2)])])
-    write_survey(2050, 40, [
+    write_survey(2049, whole(40), [patch(1, [square(), square(), rectangle(30, 10, 2, 2)])])
+    write_survey(2050, whole(40), [
       patch(1, [square()]),
       patch(2, [rectangle(30, 10, 2, 2)]),
       patch(3, [rectangle(20, 25, 1, 1)]),
@@ -683,7 +705,7 @@ test "a block's repeated outline puts its ground in doubt too" with scenarios {
   with_tool(() => {
     ground = block(1, [rectangle(0, 0, 40, 40), square(), square()])
     write_file("2049.bpo", survey_file(2049, [ground]))
-    write_survey(2050, 40, [patch(1, [square()]), patch(2, [rectangle(30, 10, 2, 2)])])
+    write_survey(2050, whole(40), [patch(1, [square()]), patch(2, [rectangle(30, 10, 2, 2)])])
     expect run_command("report 2049.bpo 2050.bpo") == CommandResult {
       exit_code: 1,
       stdout: """
@@ -707,7 +729,7 @@ test "a block's repeated outline puts its ground in doubt too" with scenarios {
 test "each repeat names the first copy, unless its record is left out" with scenarios {
   with_tool(() => {
     small = rectangle(30, 10, 2, 2)
-    write_survey(2049, 40, [
+    write_survey(2049, whole(40), [
       patch(1, [small, rectangle(2, 2, 1, 1), small, small]),
       patch(2, [square(), square()]),
       patch(3, [outline(5, 30, "SS"), outline(5, 30, "SS")]),
@@ -735,17 +757,12 @@ test "each repeat names the first copy, unless its record is left out" with scen
   })
 }
 
-// A cloud hid the west half of 40 by 40 cells, and all of `square()` with it.
-fn write_east_half(year: u16, patches: [List<u8>]) {
-  write_file("{year}.bpo", survey_file(year, [block(1, [rectangle(20, 0, 20, 40)])] + patches))
-}
-
 test "old damage doesn't come from a younger neighbour" with scenarios {
   with_tool(() => {
-    write_survey(2049, 40, [patch(1, [square()])])
-    write_east_half(2050, [patch(2, [rectangle(25, 10, 1, 1)])])
-    write_east_half(2051, [patch(2, [outline(21, 10, "SEEESNEENWWWSNWW")])])
-    write_survey(2052, 40, [patch(1, [square()])])
+    write_survey(2049, whole(40), [patch(1, [square()])])
+    write_survey(2050, east_half(40), [patch(2, [rectangle(25, 10, 1, 1)])])
+    write_survey(2051, east_half(40), [patch(2, [outline(21, 10, "SEEESNEENWWWSNWW")])])
+    write_survey(2052, whole(40), [patch(1, [square()])])
     expect run_command("report --reach 2 2049.bpo 2050.bpo 2051.bpo 2052.bpo") == CommandResult {
       stdout: """
         Survey 2049, the first
@@ -788,9 +805,9 @@ test "old damage doesn't come from a younger neighbour" with scenarios {
 
 test "one lasting cell is enough to rule out a source" with scenarios {
   with_tool(() => {
-    write_survey(2049, 40, [patch(1, [rectangle(19, 10, 1, 1)])])
-    write_east_half(2050, [patch(2, [rectangle(23, 10, 1, 1)])])
-    write_survey(2051, 40, [
+    write_survey(2049, whole(40), [patch(1, [rectangle(19, 10, 1, 1)])])
+    write_survey(2050, east_half(40), [patch(2, [rectangle(23, 10, 1, 1)])])
+    write_survey(2051, whole(40), [
       patch(1, [rectangle(19, 10, 3, 1)]),
       patch(2, [rectangle(25, 10, 1, 1)]),
     ])
@@ -829,12 +846,12 @@ test "one lasting cell is enough to rule out a source" with scenarios {
 
 test "a source that was wholly hidden hasn't moved on" with scenarios {
   with_tool(() => {
-    write_survey(2049, 40, [
+    write_survey(2049, whole(40), [
       patch(1, [square()]),
       patch(2, [rectangle(18, 30, 3, 1)]),
       patch(3, [rectangle(2, 2, 1, 1)]),
     ])
-    write_east_half(2050, [
+    write_survey(2050, east_half(40), [
       patch(5, [rectangle(21, 10, 1, 1)]),
       patch(4, [rectangle(21, 15, 1, 1)]),
       patch(6, [rectangle(22, 30, 1, 1)]),

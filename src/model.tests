@@ -4,7 +4,7 @@ import random
 import ./ancestry { Origin }
 import ./crosscheck
 import ./distance { Direction, Reach }
-import ./format
+import ./helpers { read_survey }
 import ./history { Ended, Link, PatchEntry, PatchName, Year }
 import ./maps
 import ./sources { Source }
@@ -240,7 +240,7 @@ pub fn follow(series: [PlainSurvey], reach: Reach?) -> List<Year> {
 pub fn reaches_to_try() -> List<Reach?> { [none, 1, 2, 3, 5, 200] }
 
 pub fn read_and_crosscheck(file: [u8]) -> Survey {
-  survey = Survey(format.parse(file))
+  survey = read_survey(file)
   expect crosscheck.disagreements(file, survey) == []
   survey
 }

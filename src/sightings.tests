@@ -1,12 +1,12 @@
 import random
 import ./cells { Run }
-import ./format
+import ./helpers { read_survey }
 import ./maps
 
 const width = 600
 
 // `row` is a line of a text map.
-fn survey_of(row: Str) -> Survey { Survey(format.parse(maps.trace(0, row))) }
+fn mapped(row: Str) -> Survey { read_survey(maps.trace(0, row)) }
 
 // Has a 1 for each of the first `size` cells that was damaged when it was last seen.
 fn Sightings.picture(self, size: Size) -> Text {
@@ -22,10 +22,10 @@ fn Sightings.picture(self, size: Size) -> Text {
 test "the latest survey that saw a cell decides" {
   var sightings = Sightings()
   expect sightings.picture(9) == "---------"
-  sightings.add(survey_of("111...???"))
-  sightings.add(survey_of("1.?1.?1.?"))
+  sightings.add(mapped("111...???"))
+  sightings.add(mapped("1.?1.?1.?"))
   expect sightings.picture(9) == "1-11--1--"
-  sightings.add(survey_of("?????????"))
+  sightings.add(mapped("?????????"))
   expect sightings.picture(9) == "1-11--1--"
 }
 
@@ -40,17 +40,17 @@ test "a long series, of large and small surveys, agrees with a plain row of cell
       }
     }
 
-    sightings.add(survey_of(row.utf8_lossy()))
+    sightings.add(mapped(row.utf8_lossy()))
     expect sightings.picture(width) == expected.utf8_lossy()
   }
 }
 
 test "small surveys leave a large one alone, and make few layers" {
   var sightings = Sightings()
-  large = survey_of("1.".repeat(2000))
+  large = mapped("1.".repeat(2000))
   sightings.add(large)
   for x in 0..100 {
-    sightings.add(survey_of("??".repeat(x) + "."))
+    sightings.add(mapped("??".repeat(x) + "."))
     expect sightings.layers[0].damaged == large.damaged and sightings.layers.size <= 5
   }
 

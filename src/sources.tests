@@ -1,20 +1,12 @@
 import random
 import ./cells { last_point }
-import ./format
-import ./helpers { patch, rectangle, survey_file }
+import ./helpers { Plot }
 
-data Box { number: u32, x: Int, y: Int, width: Size = 1, height: Size = 1 }
-
-fn Box.region(self) -> Region {
-  record = patch(@number, [rectangle(u16(@x), u16(@y), @width, @height)])
-  Region(format.parse(survey_file(0, [record])).records[0])
+fn nearest(plots: [Plot], to: Plot, reach: Reach) -> Nearest? {
+  Finder(plots.map(plot => plot.region())).nearest(to.region().cells, reach)
 }
 
-fn nearest(boxes: [Box], to: Box, reach: Reach) -> Nearest? {
-  Finder(boxes.map(box => box.region())).nearest(to.region().cells, reach)
-}
-
-fn spot(number: u32, x: Int, y: Int) -> Box { Box { number, x, y } }
+fn spot(number: u32, x: Int, y: Int) -> Plot { Plot { number, x, y } }
 
 test "exact distances choose the nearest, and a tie goes to the lower number" {
   expect nearest([spot(1, 3, 12), spot(9, 7, 13)], spot(0, 5, 13), 3)?.number == 9
@@ -26,7 +18,7 @@ test "a patch just beyond reach isn't found, nor one with no cells" {
   expect nearest([spot(1, 1, 1)], spot(0, 0, 0), 1) is none
   expect nearest([spot(1, 120, 160)], spot(0, 0, 0), 200) is not none
   expect nearest([spot(1, 200, 1)], spot(0, 0, 0), 200) is none
-  expect nearest([Box { ..spot(1, 1, 0), width: 0 }], spot(0, 0, 0), 5) is none
+  expect nearest([Plot { ..spot(1, 1, 0), width: 0 }], spot(0, 0, 0), 5) is none
 }
 
 test "the end of one row is far from the start of the next" {
@@ -35,7 +27,7 @@ test "the end of one row is far from the start of the next" {
 }
 
 test "a patch isn't hidden by the shorter ones that overlap it" {
-  bar = Box { ..spot(5, 0, 0), width: 20 }
+  bar = Plot { ..spot(5, 0, 0), width: 20 }
   expect nearest([bar, spot(1, 1, 0), spot(2, 2, 0), spot(3, 3, 0)], spot(0, 20, 0), 1)?.number == 5
 }
 
@@ -46,7 +38,7 @@ test "a tie goes to the lower number, however many patches lie on one spot" {
     == Nearest { index: lowest, number: 1, squared_distance: 25 }
 }
 
-fn Box.squared_distance(self, other: Box) -> Int {
+fn Plot.squared_distance(self, other: Plot) -> Int {
   across = [0, other.x - (@x + @width - 1), @x - (other.x + other.width - 1)].max() else 0
   down = [0, other.y - (@y + @height - 1), @y - (other.y + other.height - 1)].max() else 0
   across * across + down * down
@@ -57,7 +49,7 @@ test "the search finds what trying every patch finds" (seed: u32) {
   side = [10, 40, 500][rng.below(3)]
   corner = [0, last_point - side - 8][rng.below(2)]
   reach = 1 + rng.below(side * 2 / 5)
-  var boxes = List.filled_by(1 + rng.below(20), at => Box {
+  var plots = List.filled_by(1 + rng.below(20), at => Plot {
     number: u32(at),
     x: corner + rng.below(side + 1),
     y: corner + rng.below(side + 1),
@@ -65,10 +57,10 @@ test "the search finds what trying every patch finds" (seed: u32) {
     height: 1 + rng.below(3),
   })
 
-  rng.shuffle(edit boxes)
-  (to, others) = (boxes[0], boxes[1..])
+  rng.shuffle(edit plots)
+  (to, others) = (plots[0], plots[1..])
   expected = others
-    .map(box => (box.squared_distance(to), box.number))
+    .map(plot => (plot.squared_distance(to), plot.number))
     .filter(each => each.0 <= reach * reach)
     .min()
 

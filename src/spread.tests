@@ -1,18 +1,13 @@
-import ./helpers { block, outline, patch, rectangle, survey_file }
-import ./format
-
-fn survey(year: u16, records: [List<u8>]) -> Survey {
-  Survey(format.parse(survey_file(year, records)))
-}
+import ./helpers { block, outline, patch, rectangle, survey_of }
 
 // Six cells of the strip were surveyed, and two of those were damaged.
 fn earlier(year: u16) -> Survey {
-  survey(year, [block(1, [rectangle(0, 0, 6, 1)]), patch(1, [rectangle(0, 0, 2, 1)])])
+  survey_of(year, [block(1, [rectangle(0, 0, 6, 1)]), patch(1, [rectangle(0, 0, 2, 1)])])
 }
 
 // The strip is ten cells, from x = 0.
 fn measure_strip(year: u16, before: read Survey?) -> Damage {
-  now = survey(year, [patch(1, [rectangle(0, 0, 10, 1)])])
+  now = survey_of(year, [patch(1, [rectangle(0, 0, 10, 1)])])
   lasting = if before is some(last) { sightings.lasting_cells([last, now])[1] } else { Cells() }
   measure(now.damaged, year, before, lasting)
 }
@@ -28,11 +23,12 @@ test "nothing is new in the first survey, or after a year with none" {
 }
 
 test "a hole in last year's surveyed ground wasn't surveyed" {
-  before = survey(2023, [block(1, [rectangle(0, 0, 10, 5), rectangle(4, 0, 3, 2)])])
+  before = survey_of(2023, [block(1, [rectangle(0, 0, 10, 5), rectangle(4, 0, 3, 2)])])
   expect measure_strip(2024, before).new == 7
 }
 
 test "damage isn't new just because last year's outline of it was open" {
-  before = survey(2023, [block(1, [rectangle(0, 0, 10, 1)]), patch(1, [outline(0, 0, "SEEENW")])])
+  before =
+    survey_of(2023, [block(1, [rectangle(0, 0, 10, 1)]), patch(1, [outline(0, 0, "SEEENW")])])
   expect measure_strip(2024, before) == Damage { area: 10, new: 6, lasting: 0, undated: 4 }
 }
