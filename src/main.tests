@@ -8,9 +8,9 @@ import ./sketches
 
 pub fn with_tool(scene: fn()) { scenarios.run(main, autostart: false, scene) }
 
-// Writes YEAR.bpo, whose one block has the outline `ground`.
-pub fn write_survey(year: u16, ground: List<u8>, patches: [List<u8>]) {
-  write_file("{year}.bpo", survey_file(year, [block(1, [ground])] + patches))
+// Writes YEAR.bpo, whose first record is a block with the outline `ground`.
+pub fn write_survey(year: u16, ground: List<u8>, others: [List<u8>]) {
+  write_file("{year}.bpo", survey_file(year, [block(1, [ground])] + others))
 }
 
 // A square of forest in the north-west of the grid.

@@ -8,6 +8,14 @@ test "a map becomes a block and its patches" {
   ])
 }
 
+test "Z is patch 35, and the ground beyond a short line wasn't surveyed" {
+  expect trace(2049, "Z?.\n\n2\n") == survey_file(2049, [
+    block(1, [rectangle(0, 0, 1, 1), rectangle(2, 0, 1, 1), rectangle(0, 2, 1, 1)]),
+    patch(2, [rectangle(0, 2, 1, 1)]),
+    patch(35, [rectangle(0, 0, 1, 1)]),
+  ])
+}
+
 test "a mark that means nothing is refused" {
   expect trace(2024, "...\n..{each("0", "a", " ", "é")}") fails :unknown_mark(2, 3)
 }

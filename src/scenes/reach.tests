@@ -158,6 +158,39 @@ test "sources are found after a missing year, and may have no direction" with sc
   })
 }
 
+test "a patch lies due north or south only if it moved over twice as far that way" with scenarios {
+  with_tool(() => {
+    write_survey(2049, whole(6), [patch(1, [rectangle(2, 2, 1, 1)])])
+    write_survey(2050, whole(6), [
+      patch(1, [rectangle(2, 0, 1, 1)]),
+      patch(2, [rectangle(2, 5, 1, 1)]),
+      patch(3, [rectangle(1, 4, 1, 1)]),
+    ])
+    expect run_command("report --reach 200 2049.bpo 2050.bpo") == CommandResult {
+      stdout: """
+        Survey 2049, the first
+        Damaged: 1 cell (0 new, 0 lasting, 1 undated)
+        At risk: 35 cells
+        patch  area  new  lasting  undated  islands  since    ancestry
+           #1     1    0        0        1  0        2049 #1  first seen
+        The old reader and writer agree.
+
+        Survey 2050, compared with 2049
+        Damaged: 3 cells (3 new, 0 lasting, 0 undated)
+        New within reach: 3 of 3
+        At risk: 33 cells
+        patch  area  new  lasting  undated  islands  since    ancestry
+           #1     1    1        0        0  0        2049 #1  near #1 (2 cells N)
+           #2     1    1        0        0  0        2049 #1  near #1 (3 cells S)
+           #3     1    1        0        0  0        2049 #1  near #1 (3 cells SW)
+        2049 #1 moved on to #1, #2, #3. Cells found healthy: 1 of 1
+        The old reader and writer agree.
+
+        """,
+    }
+  })
+}
+
 test "an outbreak needs all within reach to have been surveyed, as far as the grid goes"
     with scenarios {
   with_tool(() => {

@@ -1,7 +1,7 @@
 // Files and arguments that the command refuses.
 import server/scenarios { CommandResult, run_command, write_file }
 import /src/helpers { patch, rectangle, survey_file }
-import /src/main { with_tool }
+import /src/main { whole, with_tool, write_survey }
 
 fn refusal(message: Str) -> CommandResult {
   CommandResult { exit_code: 2, stderr: "beetle: {message}\n" }
@@ -17,6 +17,17 @@ test "report prints nothing unless it can read every file" with scenarios {
     expect run_command("report a short") == refusal("short: the file is cut short")
     expect run_command("report a a") == refusal("a: it's a second survey for 2024")
     expect run_command("report").exit_code == 2
+  })
+}
+
+test "report refuses a file that gives two patches one number" with scenarios {
+  with_tool(() => {
+    write_survey(2049, whole(40), [])
+    write_survey(2050, whole(40), [
+      patch(4, [rectangle(1, 1, 1, 1)]),
+      patch(4, [rectangle(5, 5, 1, 1)]),
+    ])
+    expect run_command("report 2049.bpo 2050.bpo") == refusal("2050.bpo: patch 4 appears twice")
   })
 }
 

@@ -91,3 +91,29 @@ test "each repeat names the first copy, unless its record is left out" with scen
     }
   })
 }
+
+test "a copy that starts elsewhere erases its ground, and isn't a repeat" with scenarios {
+  with_tool(() => {
+    write_survey(2049, whole(40), [
+      patch(1, [outline(5, 5, "SENW"), outline(6, 6, "NWSE"), rectangle(9, 5, 1, 1)]),
+    ])
+    write_survey(2050, whole(40), [patch(1, [rectangle(5, 5, 1, 1)])])
+    expect run_command("report 2049.bpo 2050.bpo") == CommandResult {
+      stdout: """
+        Survey 2049, the first
+        Damaged: 1 cell (0 new, 0 lasting, 1 undated)
+        patch  area  new  lasting  undated  islands  since    ancestry
+           #1     1    0        0        1  0        2049 #1  first seen
+        The old reader and writer agree.
+
+        Survey 2050, compared with 2049
+        Damaged: 1 cell (1 new, 0 lasting, 0 undated)
+        patch  area  new  lasting  undated  islands  since    ancestry
+           #1     1    1        0        0  0        2050 #1  new outbreak
+        2049 #1 has no descendant. Cells found healthy: 1 of 1
+        The old reader and writer agree.
+
+        """,
+    }
+  })
+}
