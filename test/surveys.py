@@ -23,6 +23,13 @@ def record(kind, number, *outlines):
     return kind + struct.pack(">II", number, len(outlines)) + b"".join(outlines)
 
 
+def lattice(east, south):
+    """100,000 squares of 3 by 3 cells, one every 60 cells, on surveyed ground."""
+    places = [(30 + east + x * 60, 30 + south + y * 60) for y in range(250) for x in range(400)]
+    patches = [record(b"P", number, rectangle(x, y, 3, 3)) for number, (x, y) in enumerate(places)]
+    return [record(b"S", 1, rectangle(0, 0, 24100, 15100))] + patches
+
+
 def report_on(files, options, seconds):
     command = [os.environ["PROGRAM"], "report", *options, *files]
     text = subprocess.check_output(command, text=True, timeout=seconds)
@@ -36,3 +43,9 @@ def report(*series, options=(), seconds=120):
         with open(year, "wb") as file:
             file.write(b"BPO1" + struct.pack(">HI", int(year), len(records)) + b"".join(records))
     return report_on(years, options, seconds)
+
+
+def case(check):
+    """Runs the function that it marks, after printing its name."""
+    print(check.__name__, flush=True)
+    check()
