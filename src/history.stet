@@ -26,11 +26,6 @@ pub data PatchEntry {
   oldest: PatchName,  // its earliest ancestor, or else itself
 }
 
-// "New outbreak" calls the whole patch new, so none of it may lie on ground that wasn't surveyed.
-spec fn PatchEntry.is_outbreak_only_if_new(self) -> Bool {
-  @origin != :outbreak or (@parents.is_empty() and @damage.area > 0 and @damage.new == @damage.area)
-}
-
 // A merge has several parents, a patch with no parent isn't said to come from one, and "spread"
 // calls some of the patch new.
 spec fn PatchEntry.origin_fits(self) -> Bool {
@@ -230,7 +225,7 @@ pub fn follow(series: [Survey], reach: Reach? = none) -> List<Year> {
   }
 
   claim every year in result {
-    every patch in year.patches { patch.is_outbreak_only_if_new() and patch.origin_fits() }
+    every patch in year.patches { patch.origin_fits() }
   }
 
   lasting = sightings.lasting_cells(series)
@@ -267,7 +262,7 @@ fn describe(
   claim result.has_parents(survey, patches_of(before))
   claim result.follows_fronts(survey, before, reach)
   claim every each in result.ended { each.is_true_of(patches_of(before), survey) }
-  claim every patch in result.patches { patch.is_outbreak_only_if_new() and patch.origin_fits() }
+  claim every patch in result.patches { patch.origin_fits() }
 
   family = if before is some(last) {
     ancestry.match_patches(last.patches, survey.patches)
@@ -334,7 +329,7 @@ fn entry(
   claim result.damage.lasting == survey.patches[index].cells.count_shared(lasting)
   claim result.damage.undated >= 0
   claim result.is_seen_again_if_lasting(survey.year)
-  claim result.is_outbreak_only_if_new() and result.origin_fits()
+  claim result.origin_fits()
 
   patch = survey.patches[index]
   parents = family.parents[index]

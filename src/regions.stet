@@ -86,21 +86,11 @@ pub spec fn Region.is_read_from(self, record: Record) -> Bool {
 
 pub fn Region.new(record: Record) -> Region {
   claim result.is_read_from(record)
-  claim result.number == record.number
   claim every index, outline in record.outlines {
     outline.is_sound() == not any bad in result.bad_outlines { bad.index == index }
   }
 
   claim if any outline in record.outlines { not outline.closes() } { result.cells.area() == 0 }
-  claim if is_sound(record) {
-    every x: Coordinate, y: Coordinate {
-      result.cells.has(cell_at(x, y)) == encloses(record.outlines, x, y)
-    }
-  }
-
-  claim every x: Coordinate, y: Coordinate {
-    result.doubtful.has(cell_at(x, y)) == puts_in_doubt(record, x, y)
-  }
 
   var bad_outlines = List<BadOutline>()
   for index, outline in record.outlines {

@@ -14,13 +14,15 @@ pub data Damage {
 
 // `before` is the latest survey before `year`, if there is one.
 pub fn newly_damaged(damaged: Cells, year: u16, before: read Survey?) -> Cells {
-  // Ground that wasn't surveyed last year is never called newly damaged, nor is last year's damage.
+  // Ground that wasn't surveyed last year is never called newly damaged. Nor is ground that was
+  // damaged or in doubt then.
   claim every cell: Int {
     if result.has(cell) {
       before is some(last)
         and last.year + 1 == year
         and any_holds(last.blocks, cell)
         and not any_holds(last.patches, cell)
+        and not any_doubts(last.blocks, cell)
         and not any_doubts(last.patches, cell)
     }
   }
