@@ -51,7 +51,10 @@ test "the old and new readers refuse the same files" (position: u16, byte: u8) {
   file[Int(position) % file.size] = byte
   parsed = format.parse(file) catch e {
     // Only the new reader looks for numbers that are used twice.
-    if e is not :repeated(_, _) { expect OldSurvey.open(file) fails glue.LibraryError { .. } }
+    if e is not :number_used_twice(_, _) {
+      expect OldSurvey.open(file) fails glue.LibraryError { .. }
+    }
+
     return
   }
 

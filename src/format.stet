@@ -14,7 +14,7 @@ pub type FormatError =
   | not_a_survey
   | cut_short
   | unknown_kind(offset: Int)
-  | repeated(kind: Kind, number: u32)
+  | number_used_twice(kind: Kind, number: u32)
   | extra_bytes(offset: Int)
 
 pub fn FormatError.message(self) -> Text {
@@ -22,7 +22,7 @@ pub fn FormatError.message(self) -> Text {
     :not_a_survey => "it isn't a survey file"
     :cut_short => "the file is cut short"
     :unknown_kind(offset) => "the record at byte {offset} is of no known kind"
-    :repeated(kind, number) => "{kind.name} {number} appears twice"
+    :number_used_twice(kind, number) => "{kind.name} {number} appears twice"
     :extra_bytes(offset) => "the file goes on after its last record, at byte {offset}"
   }
 }
@@ -45,7 +45,7 @@ pub fn parse(bytes: [u8]) -> SurveyFile {
   var seen = Set<(Kind, u32)>()
   for record in file.records {
     if not seen.add((record.kind, record.number)) {
-      fail FormatError.repeated(record.kind, record.number)
+      fail FormatError.number_used_twice(record.kind, record.number)
     }
   }
 

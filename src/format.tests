@@ -33,7 +33,7 @@ test "a huge count is refused before memory is spent on it" {
 
 test "other damage is named" {
   square = patch(4, [rectangle(0, 0, 1, 1)])
-  expect parse(survey_file(2024, [square, square])) fails :repeated(:patch, 4)
+  expect parse(survey_file(2024, [square, square])) fails :number_used_twice(:patch, 4)
   expect parse(survey_file(2024, [concat(["X", square[1..]])])) fails :unknown_kind(10)
   expect parse(concat([survey_file(2024, []), [0]])) fails :extra_bytes(10)
 }

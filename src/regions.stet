@@ -1,4 +1,5 @@
-// Turns one record's outlines into cells, or else says which outlines are at fault.
+// Reads one record: its cells, its bad or repeated outlines, and the ground that those put in
+// doubt. A bad outline leaves the record with no cells, but a repeat doesn't.
 
 import ./cells { Cells, Coordinate, cell_at }
 import ./format { Record }
