@@ -4,6 +4,7 @@ part proofs/sweep
 
 import ./cells { Run, cell_limit, count_in_both, covers }
 import ./regions { Region }
+import ./origins
 
 // `first` and `second` are places in the two lists of patches.
 pub data Overlap { first: Size, second: Size, cells: Int }
@@ -222,37 +223,4 @@ pub fn match_patches(before: [Region], now: [Region]) -> Family {
   }
 
   Family { parents, child_counts }
-}
-
-pub table Origin   | label: Str {
-  outbreak         | "new outbreak"
-  source_unknown   | "source unknown"
-  first_seen       | "first seen"
-  seen_again       | "seen again"
-  near             | "near"
-  continued        | "continues"
-  spread           | "spread from"
-  split            | "split from"
-  merged           | "merged from"
-  split_and_merged | "split and merged from"
-}
-
-// How much of a patch is newly damaged.
-pub type Newness = nothing_new | partly_new | all_new
-
-// A sibling is another patch that has one of the same parents.
-pub table origin(parent_count: Size, has_sibling: Bool, newness: Newness) -> Origin {
-  0 | _     | :all_new     => :outbreak
-  0 | _     | _            => :first_seen
-  1 | true  | _            => :split
-  1 | false | :nothing_new => :continued
-  1 | false | _            => :spread
-  _ | true  | _            => :split_and_merged
-  _ | false | _            => :merged
-}
-
-// A patch that may have been there all along isn't called an outbreak.
-claim every parent_count: Size, has_sibling: Bool, newness: Newness {
-  (origin(parent_count, has_sibling, newness) == :outbreak)
-    == (parent_count == 0 and newness == :all_new)
 }

@@ -1,9 +1,10 @@
 // Follows patches through a series of surveys.
 
-import ./ancestry { Family, Newness, Origin }
-import ./cells { Cells, Coordinate, cell_at, cell_limit }
+import ./ancestry { Family }
+import ./cells { Cells, cell_limit }
 import ./distance { Reach }
 import ./islands
+import ./origins { Origin }
 import ./regions { Region }
 import ./sightings
 import ./sources { Source }
@@ -135,14 +136,6 @@ spec fn PatchEntry.has_source(self, patch: Region, before: [Region], reach: Reac
     }
 }
 
-spec fn was_healthy_around(patch: Region, before: read Survey?, reach: Int) -> Bool {
-  opaque
-
-  before is some(last) and every x: Coordinate, y: Coordinate {
-    if distance.reaches(patch.cells, x, y, reach) { last.healthy.has(cell_at(x, y)) }
-  }
-}
-
 // A patch that could have come from damage nearby, seen or unseen, isn't called an outbreak. One
 // that couldn't have isn't called "source unknown".
 spec fn PatchEntry.fits_surroundings(
@@ -153,7 +146,12 @@ spec fn PatchEntry.fits_surroundings(
 ) -> Bool {
   is_all_new = @damage.area > 0 and @damage.new == @damage.area
   is_unexplained = is_all_new and @parents.is_empty() and @source is none
-  is_clear = if reach is some(limit) { was_healthy_around(patch, before, limit) } else { true }
+  is_clear = if reach is some(limit) {
+    origins.was_healthy_around(patch.cells, before, limit)
+  } else {
+    true
+  }
+
   (@origin == :outbreak) == (is_unexplained and is_clear)
     and (@origin == :source_unknown) == (is_unexplained and not is_clear)
 }
@@ -336,17 +334,9 @@ fn entry(
   damage = spread.measure(patch.cells, survey.year, before, lasting)
   enclosed = islands.of(patch.cells, survey.healthy)
   has_sibling = parents.any(parent => family.child_counts[parent.index] > 1)
-  by_overlap = ancestry.origin(parents.size, has_sibling, newness(damage))
-  origin: Origin = if source is not none {
-    :near
-  } else if by_overlap == :outbreak and may_have_unseen_source(patch, before, reach) {
-    :source_unknown
-  } else if by_overlap == :first_seen and damage.lasting > 0 {
-    :seen_again
-  } else {
-    by_overlap
-  }
-
+  has_source = source is not none
+  newness = origins.newness_of(patch.cells, damage, has_source, before, reach)
+  origin = origins.origin(parents.size, has_sibling, damage.lasting > 0, has_source, newness)
   ancestors = parents.map(parent => earlier[parent.index].oldest)
   itself = PatchName { year: survey.year, number: patch.number }
   PatchEntry {
@@ -365,35 +355,6 @@ fn entry(
     } else {
       ancestors.min_by(name => (name.year, name.number)) else itself
     },
-  }
-}
-
-// Whether any ground within reach of the patch wasn't known to be healthy in the survey before.
-fn may_have_unseen_source(patch: Region, before: read Survey?, reach: Reach?) -> Bool {
-  claim result
-    == (before is not none
-      and reach is some(limit)
-      and not was_healthy_around(patch, before, limit))
-
-  last = before else return false
-  limit = reach else return false
-  nearby = distance.around(patch.cells, limit)
-  prove every cell: Int {
-    if nearby.has(cell) {
-      nearby.has(cell_at(cells.column_of(cell), cells.row_of(cell)))
-    }
-  }
-
-  not last.healthy.has_all(nearby)
-}
-
-fn newness(damage: Damage) -> Newness {
-  if damage.new == 0 {
-    :nothing_new
-  } else if damage.new < damage.area {
-    :partly_new
-  } else {
-    :all_new
   }
 }
 

@@ -25,20 +25,20 @@ fn squares(row: [u8], is_wanted: fn(u8) -> Bool) -> List<List<u8>> {
   outlines
 }
 
-fn origins(before: Str, now: Str) -> List<Origin> {
+fn origins_of(before: Str, now: Str) -> List<origins.Origin> {
   history_of([before, now])[1].patches.map(each => each.origin)
 }
 
 test "each way for a patch to begin" {
-  expect origins("...", "11.") == [:outbreak]
-  expect origins("1..", ".1.") == [:outbreak]
-  expect origins(". .", "11.") == [:first_seen]
-  expect origins("11.", "1..") == [:continued]
-  expect origins("1 .", "11.") == [:continued]
-  expect origins("1..", "11.") == [:spread]
-  expect origins("111", "1.2") == [:split, :split]
-  expect origins("1.2", "111") == [:merged]
-  expect origins("111.2", "1.222") == [:split, :split_and_merged]
+  expect origins_of("...", "11.") == [:outbreak]
+  expect origins_of("1..", ".1.") == [:outbreak]
+  expect origins_of(". .", "11.") == [:first_seen]
+  expect origins_of("11.", "1..") == [:continued]
+  expect origins_of("1 .", "11.") == [:continued]
+  expect origins_of("1..", "11.") == [:spread]
+  expect origins_of("111", "1.2") == [:split, :split]
+  expect origins_of("1.2", "111") == [:merged]
+  expect origins_of("111.2", "1.222") == [:split, :split_and_merged]
 }
 
 test "a patch is traced to its earliest ancestor, through merges and splits" {
@@ -132,7 +132,7 @@ test "a moving front keeps its earliest ancestor" {
 }
 
 // The origin of a new cell at (x, y), when all of the grid but the cell at `gap` was surveyed.
-fn origin_at(x: u16, y: u16, gap: (u16, u16), reach: Reach) -> Origin {
+fn origin_at(x: u16, y: u16, gap: (u16, u16), reach: Reach) -> origins.Origin {
   ground = block(1, [rectangle(0, 0, 65535, 65535), rectangle(gap.0, gap.1, 1, 1)])
   series = [survey_of(2023, [ground]), survey_of(2024, [patch(1, [rectangle(x, y, 1, 1)])])]
   follow(series, reach)[1].patches[0].origin

@@ -1,12 +1,12 @@
 // A plain model of the history, which works a cell at a time on a small square of the grid. The
 // square's cells are numbered in reading order.
 import random
-import ./ancestry { Origin }
 import ./crosscheck
 import ./distance { Direction, Reach }
 import ./helpers { read_survey }
 import ./history { Ended, Link, PatchEntry, PatchName, Year }
 import ./maps
+import ./origins { Origin }
 import ./sources { Source }
 import ./spread { Damage }
 import ./surveys { Survey }
