@@ -2,7 +2,7 @@
 
 part specs/years
 
-import ./ancestry { Family }
+import ./ancestry { Family, Parent }
 import ./cells { Cells, cell_limit }
 import ./distance { Reach }
 import ./islands
@@ -81,12 +81,15 @@ pub fn follow(series: [Survey], reach: Reach? = none) -> List<Year> {
   for at, survey in series {
     invariant years.size == at
 
-    year = if at == 0 {
-      describe(survey, none, lasting[at], [], reach)
-    } else {
-      describe(survey, series[at - 1], lasting[at], years[at - 1].patches, reach)
+    comparison = Comparison {
+      survey,
+      lasting: lasting[at],
+      before: if at == 0 { none } else { series[at - 1] },
+      earlier: if at == 0 { [] } else { years[at - 1].patches },
+      reach,
     }
 
+    year = comparison.findings()
     proof shared_cells_look_back(year, survey, lasting[at], series[..at])
     years.push(year)
   }
@@ -94,118 +97,98 @@ pub fn follow(series: [Survey], reach: Reach? = none) -> List<Year> {
   years
 }
 
-// `lasting` has the survey's lasting cells, and `earlier` the entries for the patches in `before`.
-fn describe(
-  survey: Survey,
+// A survey, with all that it's measured against.
+type Comparison {
+  survey: read Survey,
+  lasting: read Cells,  // its lasting cells
   before: read Survey?,
-  lasting: Cells,
-  earlier: [PatchEntry],
+  earlier: [PatchEntry],  // the entries for the patches in `before`
   reach: Reach?,
-) -> Year {
-  proved require are_entries_for(earlier, patches_of(before))
-  proved require if before is some(last) { not lasting.meets(last.healthy) }
-  claim result.measures(survey, before)
-  claim result.counts_as_lasting(survey, lasting) and result.has_no_negative_count()
-  claim every patch in result.patches { patch.is_seen_again_if_lasting(survey.year) }
-  claim result.has_parents(survey, patches_of(before))
-  claim result.follows_fronts(survey, before, reach)
-  claim every each in result.ended { each.is_true_of(patches_of(before), survey) }
+}
+  claim are_entries_for(@earlier, patches_of(@before))
+  claim if @before is some(last) { not @lasting.meets(last.healthy) }
+
+// How one patch is tied to the survey before.
+data Relatives { parents: [Parent], has_sibling: Bool, source: Source? }
+
+fn Comparison.findings(self) -> Year {
+  claim result.measures(@survey, @before)
+  claim result.counts_as_lasting(@survey, @lasting) and result.has_no_negative_count()
+  claim every patch in result.patches { patch.is_seen_again_if_lasting(@survey.year) }
+  claim result.has_parents(@survey, patches_of(@before))
+  claim result.follows_fronts(@survey, @before, @reach)
+  claim every each in result.ended { each.is_true_of(patches_of(@before), @survey) }
   claim every patch in result.patches { patch.origin_fits() }
 
-  family = if before is some(last) {
-    ancestry.match_patches(last.patches, survey.patches)
+  family = if @before is some(last) {
+    ancestry.match_patches(last.patches, @survey.patches)
   } else {
-    ancestry.match_patches([], survey.patches)
+    ancestry.match_patches([], @survey.patches)
   }
 
-  found = if before is some(last) and reach is some(limit) {
-    sources.find(last.patches, survey.patches, family.parents, lasting, limit)
+  found = if @before is some(last) and @reach is some(limit) {
+    sources.find(last.patches, @survey.patches, family.parents, @lasting, limit)
   } else {
-    List<Source?>.filled(survey.patches.size, none)
+    List<Source?>.filled(@survey.patches.size, none)
   }
 
-  patches = List.filled_by(
-    survey.patches.size,
-    at => entry(survey, at, before, lasting, earlier, family, found[at], reach),
-  )
+  patches = List.filled_by(@survey.patches.size, at => {
+    parents = family.parents[at]
+    has_sibling = parents.any(parent => family.child_counts[parent.index] > 1)
+    @entry(@survey.patches[at], Relatives { parents, has_sibling, source: found[at] })
+  })
+
   Year {
-    year: survey.year,
-    year_before: before?.year,
-    total: spread.measure(survey.damaged, survey.year, before, lasting),
-    new_within_reach: if reach is some(limit) {
-      spread.new_within_reach(survey, before, limit)
+    year: @survey.year,
+    year_before: @before?.year,
+    total: spread.measure(@survey.damaged, @survey.year, @before, @lasting),
+    new_within_reach: if @reach is some(limit) {
+      spread.new_within_reach(@survey, @before, limit)
     } else {
       none
     },
-    at_risk: reach.map(limit => spread.at_risk(survey, limit)),
-    ended: if before is some(last) { ended(last, survey, family, patches) } else { [] },
+    at_risk: @reach.map(limit => spread.at_risk(@survey, limit)),
+    ended: if @before is some(last) { ended(last, @survey, family, patches) } else { [] },
     patches,
   }
 }
 
-fn entry(
-  survey: Survey,
-  index: Size,
-  before: read Survey?,
-  lasting: Cells,
-  earlier: [PatchEntry],
-  family: Family,
-  source: Source?,
-  reach: Reach?,
-) -> PatchEntry {
-  proved require index < survey.patches.size and index < family.parents.size
-  proved require are_entries_for(earlier, patches_of(before))
-  proved require if before is some(last) { not lasting.meets(last.healthy) }
-  proved require ancestry.are_parents(
-    family.parents[index],
-    patches_of(before),
-    survey.patches[index],
-  )
-  proved require if reach is some(limit)
-      and family.parents[index].is_empty()
-      and not survey.patches[index].cells.meets(lasting) {
-    sources.is_source(source, patches_of(before), survey.patches[index].cells, limit)
-  } else {
-    source is none
-  }
-
-  claim result.has_parents(survey.patches[index], patches_of(before))
-  claim result.has_source(survey.patches[index], patches_of(before), reach)
-  claim result.fits_surroundings(survey.patches[index], before, reach)
-  claim result.number == survey.patches[index].number
-  claim result.damage.measures(survey.patches[index].cells, survey.year, before)
-  claim result.damage.lasting == survey.patches[index].cells.count_shared(lasting)
+fn Comparison.entry(self, patch: Region, relatives: Relatives) -> PatchEntry {
+  proved require relatives.belong_to(patch, self)
+  claim result.has_parents(patch, patches_of(@before))
+  claim result.has_source(patch, patches_of(@before), @reach)
+  claim result.fits_surroundings(patch, @before, @reach)
+  claim result.number == patch.number
+  claim result.damage.measures(patch.cells, @survey.year, @before)
+  claim result.damage.lasting == patch.cells.count_shared(@lasting)
   claim result.damage.undated >= 0
-  claim result.is_seen_again_if_lasting(survey.year)
+  claim result.is_seen_again_if_lasting(@survey.year)
   claim result.origin_fits()
 
-  patch = survey.patches[index]
-  parents = family.parents[index]
-  damage = spread.measure(patch.cells, survey.year, before, lasting)
-  enclosed = islands.of(patch.cells, survey.healthy)
-  has_sibling = parents.any(parent => family.child_counts[parent.index] > 1)
+  Relatives { parents, has_sibling, source } = relatives
   has_source = source is not none
-  newness = origins.newness_of(patch.cells, damage, has_source, before, reach)
-  origin = origins.origin(parents.size, has_sibling, damage.lasting > 0, has_source, newness)
-  ancestors = parents.map(parent => earlier[parent.index].oldest)
-  itself = PatchName { year: survey.year, number: patch.number }
+  damage = spread.measure(patch.cells, @survey.year, @before, @lasting)
+  newness = origins.newness_of(patch.cells, damage, has_source, @before, @reach)
+  enclosed = islands.of(patch.cells, @survey.healthy)
   PatchEntry {
     number: patch.number,
     damage,
     islands: enclosed.count,
     island_cells: enclosed.area,
-    origin,
+    origin: origins.origin(parents.size, has_sibling, damage.lasting > 0, has_source, newness),
     parents: parents.map(parent => Link {
-      number: earlier[parent.index].number,
+      number: @earlier[parent.index].number,
       shared: parent.shared,
     }),
     source,
-    oldest: if source is some(near) {
-      earlier[near.index].oldest
-    } else {
-      ancestors.min_by(name => (name.year, name.number)) else itself
-    },
+    oldest: @oldest_ancestor(relatives) else PatchName { year: @survey.year, number: patch.number },
   }
+}
+
+fn Comparison.oldest_ancestor(self, relatives: Relatives) -> PatchName? {
+  if relatives.source is some(source) { return @earlier[source.index].oldest }
+  ancestors = relatives.parents.map(parent => @earlier[parent.index].oldest)
+  ancestors.min_by(name => (name.year, name.number))
 }
 
 fn ended(before: Survey, now: Survey, family: Family, entries: [PatchEntry]) -> List<Ended> {

@@ -128,6 +128,8 @@ spec fn Year.counts_within_reach(
 }
 
 spec fn Year.follows_fronts(self, survey: Survey, before: read Survey?, reach: Reach?) -> Bool {
+  opaque
+
   @counts_within_reach(survey, before, reach)
     and @patches.size == survey.patches.size
     and every at, patch in survey.patches {
@@ -143,6 +145,18 @@ spec fn Ended.is_true_of(self, before: [Region], now: Survey) -> Bool {
   any patch in before {
     patch.number == @number and @healthy == patch.cells.count_shared(now.healthy)
   }
+}
+
+// These are the patch's parents, and its source if it should have one.
+spec fn Relatives.belong_to(self, patch: Region, comparison: Comparison) -> Bool {
+  before = patches_of(comparison.before)
+  was_there = not @parents.is_empty() or patch.cells.meets(comparison.lasting)
+  ancestry.are_parents(@parents, before, patch)
+    and if comparison.reach is some(limit) and not was_there {
+      sources.is_source(@source, before, patch.cells, limit)
+    } else {
+      @source is none
+    }
 }
 
 spec fn are_entries_for(entries: [PatchEntry], patches: [Region]) -> Bool {
