@@ -8,6 +8,7 @@ import ./distance { Reach }
 import ./format
 import ./history
 import ./maps
+import ./problems
 import ./report
 import ./surveys { Survey }
 
@@ -73,24 +74,35 @@ fn read_series(files: [cli.File]) -> (List<Survey>, Map<u16, List<Text>>) {
 // Returns the whole report, and whether it lists a problem.
 fn compose(series: [Survey], disagreements: Map<u16, List<Text>>, reach: Reach?) -> (Text, Bool) {
   claim every survey in series {
-    every problem in report.problems(survey) { result.0.contains(problem) }
+    every problem in problems.of(survey) { result.0.contains(problem) }
   }
 
-  claim result.1 == any survey in series { not report.problems(survey).is_empty() }
+  claim result.1 == any survey in series { not problems.of(survey).is_empty() }
+
+  // So it names each flaw in the surveys' files.
+  claim every survey in series {
+    every file: format.SurveyFile {
+      if survey.is_read_from(file) {
+        problems.names_flaws(result.0, file) and (result.1 or problems.has_no_flaws(file))
+      }
+    }
+  } by {
+    problems.flaws_are_named(file, survey, problems.of(survey), result.0)
+  }
 
   var sections = List<Text>(), has_problem = false
   for at, year in history.follow(series, reach) {
     invariant sections.size == at
     invariant every done in 0..at {
-      every problem in report.problems(series[done]) { sections[done].contains(problem) }
+      every problem in problems.of(series[done]) { sections[done].contains(problem) }
     }
 
-    invariant has_problem == any survey in series[..at] { not report.problems(survey).is_empty() }
+    invariant has_problem == any survey in series[..at] { not problems.of(survey).is_empty() }
 
-    problems = report.problems(series[at])
-    if not problems.is_empty() { has_problem = true }
+    listed = problems.of(series[at])
+    if not listed.is_empty() { has_problem = true }
     disputed = disagreements.get(year.year) else panic("each survey was checked")
-    sections.push(report.section(year, problems, disputed))
+    sections.push(report.section(year, listed, disputed))
   }
 
   (sections.join("\n"), has_problem)
@@ -101,48 +113,18 @@ fn report_on(files: [cli.File], reach: Reach?) -> u8 {
   claim if succeeds { print returned _ }
   claim before print(text) {
     every io.read(_, _) returned contents {
-      format.parse(contents) returns parsed
-        and report.names_open_outlines(text, parsed)
-        and report.names_repeats(text, parsed)
+      format.parse(contents) returns parsed and problems.names_flaws(text, parsed)
     }
   }
 
   claim if succeeds and result == 0 {
     every io.read(_, _) returned contents {
-      format.parse(contents) returns parsed
-        and report.all_outlines_close(parsed)
-        and report.has_no_repeats(parsed)
+      format.parse(contents) returns parsed and problems.has_no_flaws(parsed)
     }
   }
 
   (series, disagreements) = read_series(files)
   (text, has_problem) = compose(series, disagreements, reach)
-
-  // The text has each survey's problems, and those name its file's open outlines.
-  prove every survey in series { report.lists_open_outlines(report.problems(survey), survey) }
-  prove every survey in series {
-    every parsed: format.SurveyFile {
-      if survey.is_read_from(parsed) {
-        report.names_open_outlines(text, parsed)
-          and (has_problem or report.all_outlines_close(parsed))
-      }
-    }
-  } by {
-    report.problems_name_open_outlines(parsed, survey, report.problems(survey), text)
-  }
-
-  // They name its repeats too.
-  prove every survey in series { report.lists_all_repeats(report.problems(survey), survey) }
-  prove every survey in series {
-    every parsed: format.SurveyFile {
-      if survey.is_read_from(parsed) {
-        report.names_repeats(text, parsed) and (has_problem or report.has_no_repeats(parsed))
-      }
-    }
-  } by {
-    report.problems_name_repeats(parsed, survey, report.problems(survey), text)
-  }
-
   print(text)
   if disagreements.any((_, disputed) => not disputed.is_empty()) { return 4 }
   if has_problem { 1 } else { 0 }

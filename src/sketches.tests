@@ -7,7 +7,7 @@ import ./helpers { block, outline, patch, survey_file }
 import ./history
 import ./model { PlainPatch, PlainSurvey, cells_where, side }
 import ./origins { Origin }
-import ./report
+import ./problems
 
 const last_point = 65535
 
@@ -238,15 +238,15 @@ test "the history of any records agrees with the model" (seed: u32) {
 test "each problem is listed once, and none is made up" (seed: u32) {
   for sketch in draw_series(seed) {
     survey = model.read_and_crosscheck(sketch.bytes())
-    expect report.problems(survey).sorted() == sketch.problems().sorted()
+    expect problems.of(survey).sorted() == sketch.problems().sorted()
   }
 }
 
 test "the sketches have every kind of problem and origin, and islands by the far edges" {
   series = List.filled_by(100, seed => draw_series(u32(seed)))
-  problems = series.flat_map(sketches => sketches[0].problems())
+  listed = series.flat_map(sketches => sketches[0].problems())
   kinds = ["doesn't close", "leaves the grid", "repeats", "encloses no cells", "overlap", "block"]
-  for words in kinds { expect problems.any(problem => problem.contains(words)) }
+  for words in kinds { expect listed.any(problem => problem.contains(words)) }
 
   var origins = Set<Origin>(), far_islands = 0
   for sketches in series {
