@@ -63,7 +63,9 @@ int ol_read_record(ol_input *in, ol_record *record);
 size_t ol_measure_outline(const uint8_t *outline, ol_window *bounds);
 
 /* Sets a byte for each cell of the window, row by row: 1 if it's the record's, or else 0. A record
- * that isn't sound has no cells. The window has to be as wide as the record's bounds, or wider. */
+ * that isn't sound has no cells. It marks nothing outside the window's rows, and the outlines may go
+ * anywhere in other rows. The window only has to span their steps north and south in its own rows, as
+ * one that's as wide as the record's bounds always does. */
 void ol_fill(const ol_record *record, ol_window window, uint8_t *cells);
 
 #endif

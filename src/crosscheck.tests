@@ -36,7 +36,7 @@ test "a record that takes several strips is compared whole" {
   expect check(survey_file(2024, [patch(1, [edge, rectangle(9, 250, 9, 10)])])) == []
 }
 
-test "a strip with so many steps that it isn't cut is filled in several bands" {
+test "a strip with so many steps that it isn't cut is filled some rows at a time" {
   file = one_patch([
     rectangle(0, 0, 65535, 300),
     rectangle(1, 9, 65533, 247),

@@ -6,8 +6,8 @@ pub data Span { y: u16, west: u16, east: u16 }
 
 pub data Shape { is_patch: Bool, number: u32, spans: List<Span> }
 
-// A rectangle that holds some of a record's cells. The old reader visits every cell of the
-// rectangle that it fills, so a record is cut into strips that leave out most of its empty ground.
+// A window that holds some of a record's cells (see strips.h). It stops before column `east` and
+// row `south`.
 pub data Strip { index: u64, west: u16, north: u16, east: u16, south: u16 }
   where west <= east and north < south
 

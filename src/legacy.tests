@@ -60,7 +60,7 @@ fn filled(outlines: [List<u8>]) -> Text {
   picture
 }
 
-test "the reader lists each record with its bounds" {
+test "the reader lists each record with its strips" {
   file = survey_file(2024, [block(1, [rectangle(2, 3, 4, 5)]), patch(9, [outline(1, 1, "SE")])])
   strip = Strip { index: 0, west: 2, north: 3, east: 6, south: 8 }
   expect OldSurvey.open(file).records() == [
