@@ -1,4 +1,5 @@
-// Builds survey files by hand, as legacy/outline.h describes them, and reads them back.
+// Builds the tests' files, surveys and cells. Files are made by hand, as legacy/outline.h says.
+import ./cells { Cells, Run, cell_at }
 import ./format
 import ./regions { Region }
 import ./surveys { Survey }
@@ -52,4 +53,8 @@ pub data Plot { number: u32 = 1, x: Int, y: Int, width: Size = 1, height: Size =
 
 pub fn Plot.region(self) -> Region {
   survey_of(0, [patch(@number, [rectangle(u16(@x), u16(@y), @width, @height)])]).patches[0]
+}
+
+pub fn cells_at(places: [(Int, Int)]) -> Cells {
+  cells.covered_by(places.map(((x, y)) => Run { start: cell_at(x, y), end: cell_at(x, y) + 1 }))
 }

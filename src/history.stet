@@ -4,7 +4,7 @@ part specs/years
 
 import ./ancestry { Family, Parent }
 import ./cells { Cells, cell_limit }
-import ./distance { Reach }
+import ./geometry/distance { Reach }
 import ./islands
 import ./origins { Origin }
 import ./regions { Region }

@@ -4,8 +4,8 @@ import cli
 import io
 import system
 import ./crosscheck
-import ./distance { Reach }
 import ./format
+import ./geometry/distance { Reach }
 import ./history
 import ./maps
 import ./problems

@@ -2,7 +2,8 @@
 // square's cells are numbered in reading order.
 import random
 import ./crosscheck
-import ./distance { Direction, Reach }
+import ./geometry/compass { Direction }
+import ./geometry/distance { Reach }
 import ./helpers { read_survey }
 import ./history { Ended, Link, PatchEntry, PatchName, Year }
 import ./maps

@@ -1,7 +1,8 @@
 // Chooses the label in a patch's `ancestry` column. The table `origin` is the whole rule.
 
 import ./cells { Cells, Coordinate, cell_at }
-import ./distance { Reach }
+import ./geometry/circles
+import ./geometry/distance { Reach }
 import ./spread { Damage }
 import ./surveys { Survey }
 
@@ -75,7 +76,7 @@ fn may_have_had_damage_nearby(patch: Cells, before: read Survey?, reach: Reach?)
 
   last = before else return false
   limit = reach else return false
-  nearby = distance.around(patch, limit)
+  nearby = circles.around(patch, limit)
   prove every cell: Int {
     if nearby.has(cell) {
       nearby.has(cell_at(cells.column_of(cell), cells.row_of(cell)))

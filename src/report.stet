@@ -1,7 +1,7 @@
 // Puts one year's findings into words.
 
 import unicode
-import ./distance
+import ./geometry/distance
 import ./history { Ended, PatchEntry, Year }
 import ./sources { Source }
 

@@ -2,8 +2,8 @@
 // files' records alone. Nothing here runs.
 
 import ./cells { Cells, Coordinate, cell_at, cell_limit, count_covered, count_in_both, row_length }
-import ./distance { Reach }
 import ./format { Record, SurveyFile }
+import ./geometry/distance { Reach }
 import ./history
 import ./regions { holds }
 import ./sightings

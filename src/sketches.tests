@@ -2,7 +2,7 @@
 // with the plain model. They have open, stray and repeated outlines, overlapping patches, any
 // number of blocks and records in any order, and may lie against any edge of the grid.
 import random
-import ./distance { Reach }
+import ./geometry/distance { Reach }
 import ./helpers { block, outline, patch, survey_file }
 import ./history
 import ./model { PlainPatch, PlainSurvey, cells_where, side }

@@ -4,7 +4,9 @@ part proofs/nearest
 
 import ./ancestry { Parent }
 import ./cells { Cells, Coordinate, cell_at }
-import ./distance { Direction, Reach, Span, are_within }
+import ./geometry/compass { Direction }
+import ./geometry/distance { Reach, are_within }
+import ./geometry/spans { Span, are_spans_of, gap_is_at_least, spans_are_as_close, spans_of }
 import ./regions { Region }
 
 // `index` is the source's place in the survey before, and `direction` leads from it to the patch.
@@ -55,14 +57,14 @@ pub fn find(
   finder = Finder(before)
 
   // A large patch may be the source of thousands, so it's only measured once.
-  middles = before.map(patch => distance.middle_of(patch.cells))
+  middles = before.map(patch => compass.middle_of(patch.cells))
   List.filled_by(now.size, at => {
     if not parents[at].is_empty() { return none }
     if now[at].cells.intersection(lasting).area() > 0 { return none }
     Nearest { index, number, squared_distance } = try finder.nearest(now[at].cells, reach)
     from = middles[index] else panic("a source has cells")
-    to = distance.middle_of(now[at].cells) else panic("a patch that has a source has cells")
-    Source { index, number, squared_distance, direction: distance.direction(from, to) }
+    to = compass.middle_of(now[at].cells) else panic("a patch that has a source has cells")
+    Source { index, number, squared_distance, direction: compass.direction(from, to) }
   })
 }
 
@@ -96,7 +98,7 @@ fn Bounds.squared_distance(self, span: Span) -> Int {
   prove every inner: Span {
     if @holds(inner) { across * across + down * down <= span.squared_gap(inner) }
   } by {
-    distance.gap_is_at_least(span, inner, across, down)
+    gap_is_at_least(span, inner, across, down)
   }
 
   across * across + down * down
@@ -125,7 +127,7 @@ fn Finder.new(patches: [Region]) -> Finder {
 
   var spans = List<PatchSpan>()
   for index, patch in patches {
-    own = distance.spans_of(patch.cells)
+    own = spans_of(patch.cells)
     spans.append(own.map(span => PatchSpan { span, index, number: patch.number }))
   }
 
@@ -186,7 +188,7 @@ fn Finder.nearest(self, area: Cells, reach: Reach) -> Nearest? {
   }
 
   var search = Search { limit: reach * reach, best: none }
-  own = distance.spans_of(area)
+  own = spans_of(area)
   for at, span in own {
     // No patch is nearer to the spans that are done than the best so far.
     invariant every done in own[..at] {

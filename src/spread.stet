@@ -1,7 +1,8 @@
 // Sorts damaged cells by what earlier surveys said about them.
 
 import ./cells { Cells, cell_limit, row_length }
-import ./distance { Reach }
+import ./geometry/circles
+import ./geometry/distance { Reach }
 import ./sightings { was_damaged }
 import ./surveys { Survey, any_holds, any_doubts }
 
@@ -84,7 +85,7 @@ spec fn count_reached(target: Cells, area: Cells, reach: Int, end: Int) -> Int {
 fn area_reached(target: Cells, area: Cells, reach: Reach) -> Int {
   claim result == count_reached(target, area, reach, cell_limit)
 
-  nearby = distance.around(area, reach)
+  nearby = circles.around(area, reach)
   target.intersection(nearby).area()
 }
 

@@ -82,7 +82,7 @@ proof fn patch_is_as_close(
   index: Int,
   squared: Int,
 ) {
-  require distance.are_spans_of(own, area), lays_out(spans, patches), 0 <= index < patches.size
+  require are_spans_of(own, area), lays_out(spans, patches), 0 <= index < patches.size
   claim are_within(area, patches[index].cells, squared) == any span in own {
     any each in spans {
       each.index == index and span.squared_gap(each.span) <= squared
@@ -98,7 +98,7 @@ proof fn patch_is_as_close(
     any each in spans { each.index == index and each.span == span }
   }
 
-  distance.spans_are_as_close(own, area, theirs, patches[index].cells, squared)
+  spans_are_as_close(own, area, theirs, patches[index].cells, squared)
 }
 
 proof fn search_is_complete(
@@ -109,7 +109,7 @@ proof fn search_is_complete(
   patches: [Region],
   reach: Int,
 ) {
-  require distance.are_spans_of(own, area), lays_out(spans, patches)
+  require are_spans_of(own, area), lays_out(spans, patches)
   require search.limit <= reach * reach, search.best is not none or search.limit == reach * reach
   require search.best is none or any span in own { search.came_from(span, spans) }
   require every span in own {

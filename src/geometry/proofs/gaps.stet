@@ -1,17 +1,5 @@
 // Why distances can be worked out a span at a time, and not a cell at a time.
-part of distance
-
-proof fn circle_fits(span: Span, half_widths: [u8], reach: Int) {
-  require is_circle(half_widths, reach), reach >= 0
-  claim every x: Int, y: Int {
-    canvases.is_in_shape(x, y, span.y - reach, span.west, span.east, half_widths)
-      == (span.squared_to(x, y) <= reach * reach)
-  }
-
-  prove every rows: Int {
-    if square(rows) <= reach * reach { -reach <= rows <= reach }
-  }
-}
+part of spans
 
 // Returns the column of the span's cell that's closest to column `x`.
 spec fn Span.closest(self, x: Int) -> Coordinate { max(@west, min(x, @east)) }
@@ -24,7 +12,7 @@ proof fn closest_cell(span: Span, x: Int, y: Int) {
   }
 }
 
-proof fn spans_are_as_near(spans: [Span], area: Cells, x: Int, y: Int, squared: Int) {
+pub proof fn spans_are_as_near(spans: [Span], area: Cells, x: Int, y: Int, squared: Int) {
   require are_spans_of(spans, area)
   claim is_within(area, x, y, squared) == any span in spans { span.squared_to(x, y) <= squared }
 

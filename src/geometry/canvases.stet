@@ -1,6 +1,6 @@
 // Joins many shapes that cover much the same cells, without making a run for each row of each.
 
-import ./cells { Cells, Coordinate, Run, cell_at, covers, last_point }
+import ../cells { Cells, Coordinate, Run, cell_at, covers, last_point }
 
 // A column or a row, which may lie a little way off the grid.
 type Line = i32 where -256 <= it <= last_point + 256

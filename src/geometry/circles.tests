@@ -1,8 +1,5 @@
 import random
-
-fn cells_at(places: [(Int, Int)]) -> Cells {
-  cells.covered_by(places.map(((x, y)) => Run { start: cell_at(x, y), end: cell_at(x, y) + 1 }))
-}
+import ../helpers { cells_at }
 
 test "an edge is 1 away, and a corner needs a reach of 2" {
   expect around(cells_at([(5, 5)]), 1) == cells_at([(5, 4), (4, 5), (5, 5), (6, 5), (5, 6)])
@@ -38,22 +35,4 @@ test "the surroundings are what trying every cell finds" (seed: u32) {
   })
 
   expect around(cells_at(places), reach) == cells_at(expected)
-}
-
-expect [1, 2, 4, 5, 25, 26, 40000].map(squared => rounded_up(squared)) == [1, 2, 2, 3, 5, 6, 200]
-
-fn heading(x: Int, y: Int) -> Str {
-  direction(Middle { x: 0, y: 0 }, Middle { x, y })?.label else ""
-}
-
-test "a move is straight only if it's more than twice the move across" {
-  expect [heading(1, -3), heading(-1, 3), heading(3, 1), heading(-3, -1)] == ["N", "S", "E", "W"]
-  expect [heading(1, -2), heading(-2, -1), heading(2, 1), heading(-1, 2)]
-    == ["NE", "NW", "SE", "SW"]
-  expect heading(0, 0) == ""
-}
-
-test "the middle is the rectangle's, wherever the cells lie in it" {
-  expect middle_of(cells_at([(4, 1), (5, 1), (9, 2), (2, 3), (4, 4)])) == Middle { x: 11, y: 5 }
-  expect middle_of(Cells()) is none
 }
