@@ -186,7 +186,7 @@ fn Comparison.entry(self, patch: Region, relatives: Relatives) -> PatchEntry {
 }
 
 fn Comparison.oldest_ancestor(self, relatives: Relatives) -> PatchName? {
-  if relatives.source is some(source) { return @earlier[source.index].oldest }
+  if relatives.source is some(source) { return @earlier[source.patch.index].oldest }
   ancestors = relatives.parents.map(parent => @earlier[parent.index].oldest)
   ancestors.min_by(name => (name.year, name.number))
 }
@@ -196,7 +196,9 @@ fn ended(before: Survey, now: Survey, family: Family, entries: [PatchEntry]) -> 
 
   var moves = Map<Size, List<u32>>()
   for each in entries {
-    if each.source is some(source) { moves.get_or_insert(source.index, []).push(each.number) }
+    if each.source is some(source) {
+      moves.get_or_insert(source.patch.index, []).push(each.number)
+    }
   }
 
   var found = List<Ended>()

@@ -122,7 +122,7 @@ test "ground that wasn't surveyed is no part of an island" {
 test "a source makes nothing a split or a merge, and one with a child hasn't moved on" {
   year = history_of(["11...3", "1.2.33"], 2)[1]
   expect year.patches.map(each => each.origin) == [:continued, :near, :spread]
-  expect year.patches.map(each => each.source?.number) == [none, 1, none]
+  expect year.patches.map(each => each.source?.patch.number) == [none, 1, none]
   expect year.ended == []
 }
 

@@ -4,6 +4,7 @@ import random
 import ./crosscheck
 import ./geometry/compass { Direction }
 import ./geometry/distance { Reach }
+import ./geometry/neighbours { Neighbour }
 import ./helpers { read_survey }
 import ./history { Ended, Link, PatchEntry, PatchName, Year }
 import ./maps
@@ -104,15 +105,13 @@ fn source_of(before: PlainSurvey, patch: PlainPatch, reach: Reach?) -> Source? {
     distances = other.cells.flat_map(from => patch.cells.map(to => squared_distance(from, to)))
     if distances.min() is some(least) and least <= limit * limit {
       candidates.push(Source {
-        index,
-        number: other.number,
-        squared_distance: least,
+        patch: Neighbour { index, number: other.number, squared_distance: least },
         direction: direction(other, patch),
       })
     }
   }
 
-  candidates.min_by(each => (each.squared_distance, each.number))
+  candidates.min_by(each => (each.patch.squared_distance, each.patch.number))
 }
 
 // Nothing outside the square was surveyed, and none of the grid lies beyond cell 65534. The grid's
@@ -177,7 +176,7 @@ fn entry(
   for each in earlier {
     is_older = (each.oldest.year, each.oldest.number) < (oldest.year, oldest.number)
     if is_older and parents.any(parent => parent.number == each.number) { oldest = each.oldest }
-    if source?.number == each.number { oldest = each.oldest }
+    if source?.patch.number == each.number { oldest = each.oldest }
   }
 
   labels = island_labels(patch.cells)
@@ -203,7 +202,7 @@ fn ended(before: PlainSurvey, now: PlainSurvey, entries: [PatchEntry]) -> List<E
       area: cells.size,
       healthy: cells.count(at => now.healthy.has(at)),
       source_of: entries
-        .filter(each => each.source?.number == patch.number)
+        .filter(each => each.source?.patch.number == patch.number)
         .map(each => each.number),
     }
   })

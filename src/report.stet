@@ -83,9 +83,9 @@ fn row(patch: PatchEntry) -> List<Text> {
 }
 
 fn describe_source(source: Source) -> Text {
-  length = cell_count(distance.rounded_up(source.squared_distance))
+  length = cell_count(distance.rounded_up(source.patch.squared_distance))
   way = if source.direction is some(direction) { " {direction.label}" } else { "" }
-  " #{source.number} ({length}{way})"
+  " #{source.patch.number} ({length}{way})"
 }
 
 pub fn cell_count(count: Int) -> Text {

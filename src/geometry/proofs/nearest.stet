@@ -1,6 +1,6 @@
 // Why the search finds the nearest patch. Its best answer always comes from a real pair of spans,
 // and each pair that it has passed or skipped is no better.
-part of sources
+part of neighbours
 
 // `spans` has each patch's spans, and no others.
 spec fn lays_out(spans: [PatchSpan], patches: [Region]) -> Bool {
@@ -62,16 +62,6 @@ spec fn Search.follows(self, earlier: Search, span: Span, spans: [PatchSpan]) ->
       } else {
         true
       })
-}
-
-spec fn is_answer(answer: Nearest?, patches: [Region], area: Cells, reach: Int) -> Bool {
-  if answer is some(found) {
-    is_nearest(found.index, found.squared_distance, patches, area)
-      and found.number == patches[found.index].number
-      and found.squared_distance <= reach * reach
-  } else {
-    every patch in patches { not are_within(area, patch.cells, reach * reach) }
-  }
 }
 
 proof fn patch_is_as_close(

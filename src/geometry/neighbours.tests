@@ -1,8 +1,8 @@
 import random
-import ./cells { last_point }
-import ./helpers { Plot }
+import ../cells { last_point }
+import ../helpers { Plot }
 
-fn nearest(plots: [Plot], to: Plot, reach: Reach) -> Nearest? {
+fn nearest(plots: [Plot], to: Plot, reach: Reach) -> Neighbour? {
   Finder(plots.map(plot => plot.region())).nearest(to.region().cells, reach)
 }
 
@@ -11,7 +11,7 @@ fn spot(number: u32, x: Int, y: Int) -> Plot { Plot { number, x, y } }
 test "exact distances choose the nearest, and a tie goes to the lower number" {
   expect nearest([spot(1, 3, 12), spot(9, 7, 13)], spot(0, 5, 13), 3)?.number == 9
   expect nearest([spot(7, 5, 0), spot(4, 3, 4), spot(6, 0, 5)], spot(0, 0, 0), 5)
-    == Nearest { index: 1, number: 4, squared_distance: 25 }
+    == Neighbour { index: 1, number: 4, squared_distance: 25 }
 }
 
 test "a patch just beyond reach isn't found, nor one with no cells" {
@@ -35,7 +35,7 @@ test "a tie goes to the lower number, however many patches lie on one spot" {
   lowest = each(0..100)
   pile = List.filled_by(100, at => spot(if at == lowest { 1 } else { u32(2 + at) }, 7, 7))
   expect nearest(pile, spot(0, 10, 11), 5)
-    == Nearest { index: lowest, number: 1, squared_distance: 25 }
+    == Neighbour { index: lowest, number: 1, squared_distance: 25 }
 }
 
 fn Plot.squared_distance(self, other: Plot) -> Int {
