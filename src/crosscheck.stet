@@ -3,7 +3,7 @@
 import glue
 import ./cells { Cells, Run, cell_at, column_of, row_of }
 import ./format { Kind }
-import ./legacy { Legacy, OldRecord, OldSurvey, Shape, Span }
+import ./legacy { Legacy, OldRecord, OldSurvey, Shape, OldSpan }
 import ./regions { Region }
 import ./surveys { Survey }
 
@@ -53,7 +53,7 @@ fn old_cells(old_survey: OldSurvey, record: OldRecord) -> Cells {
   var runs = List<Run>()
   for strip in record.strips {
     for span in old_survey.fill(strip.index) {
-      runs.push(Run { start: cell_at(span.west, span.y), end: cell_at(span.east, span.y) })
+      runs.push(Run { start: cell_at(span.start, span.y), end: cell_at(span.end, span.y) })
     }
   }
 
@@ -70,10 +70,10 @@ fn survives_retracing(kind: Kind, region: Region) -> Bool {
 }
 
 pub fn shape_of(kind: Kind, number: u32, area: Cells) -> Shape {
-  spans = area.runs.map(run => Span {
+  spans = area.runs.map(run => OldSpan {
     y: u16(row_of(run.start)),
-    west: u16(column_of(run.start)),
-    east: u16(column_of(run.end)),
+    start: u16(column_of(run.start)),
+    end: u16(column_of(run.end)),
   })
 
   Shape { is_patch: kind == :patch, number, spans }

@@ -11,8 +11,8 @@
 static bool write_shape(ol_output *out, const Shape *shape) {
   ol_span *spans = allocate(shape->spans.size, sizeof *spans);
   for (size_t i = 0; i < shape->spans.size; i++) {
-    Span span = shape->spans.data[i];
-    spans[i] = (ol_span){.y = span.y, .west = span.west, .east = span.east};
+    OldSpan span = shape->spans.data[i];
+    spans[i] = (ol_span){.y = span.y, .west = span.start, .east = span.end};
   }
 
   bool is_written = ol_write_record(out, shape->is_patch ? 'P' : 'S', shape->number, spans, shape->spans.size);
@@ -90,14 +90,14 @@ static OldRecordList legacy_OldSurvey_records(OldSurvey *self) {
   return records;
 }
 
-static void add_spans(SpanList *spans, ol_window window, const uint8_t *cells) {
+static void add_spans(OldSpanList *spans, ol_window window, const uint8_t *cells) {
   size_t width = window.east - window.west;
   for (int y = window.north; y < window.south; y++, cells += width) {
     const uint8_t *start, *stop = cells, *end = cells + width;
     while ((start = memchr(stop, 1, end - stop))) {
       stop = memchr(start, 0, end - start);
       if (!stop) stop = end;
-      Span span = {.y = y, .west = window.west + (start - cells), .east = window.west + (stop - cells)};
+      OldSpan span = {.y = y, .start = window.west + (start - cells), .end = window.west + (stop - cells)};
       stet_push(spans, span);
     }
   }
@@ -108,11 +108,11 @@ static int smaller(int a, int b) { return a < b ? a : b; }
 // The old reader takes a byte for each cell, so a large strip is filled some rows at a time.
 enum { MOST_CELLS_AT_ONCE = 16 << 20 };
 
-static SpanList legacy_OldSurvey_fill(OldSurvey *self, uint64_t index) {
+static OldSpanList legacy_OldSurvey_fill(OldSurvey *self, uint64_t index) {
   if (index >= self->plans.count) abort();
   strip_plan plan = self->plans.items[index];
   int width = plan.window.east - plan.window.west, height = plan.window.south - plan.window.north;
-  SpanList spans = {0};
+  OldSpanList spans = {0};
   if (width == 0) return spans;
 
   // The old reader gets the strip as a record of its own, with each outline as the file has it.

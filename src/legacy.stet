@@ -2,9 +2,10 @@
 
 import glue
 
-pub data Span { y: u16, west: u16, east: u16 }
+// The cells of row `y` from column `start` up to, but not including, `end`.
+pub data OldSpan { y: u16, start: u16, end: u16 }
 
-pub data Shape { is_patch: Bool, number: u32, spans: List<Span> }
+pub data Shape { is_patch: Bool, number: u32, spans: List<OldSpan> }
 
 // A window that holds some of a record's cells (see strips.h). It stops before column `east` and
 // row `south`.
@@ -24,5 +25,5 @@ pub port Legacy {
   OldSurvey.records(self) readonly -> List<OldRecord>
 
   // Fills a strip, and returns the record's cells in it.
-  OldSurvey.fill(self, index: u64) readonly -> List<Span>
+  OldSurvey.fill(self, index: u64) readonly -> List<OldSpan>
 }

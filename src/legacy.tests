@@ -2,7 +2,7 @@
 import ./helpers { block, one_patch, outline, patch, rectangle, survey_file }
 
 fn traced(spans: [(u16, u16, u16)]) -> List<u8> {
-  rows = spans.map(((y, west, east)) => Span { y, west, east })
+  rows = spans.map(((y, start, end)) => OldSpan { y, start, end })
   Legacy.write(2024, [Shape { is_patch: true, number: 5, spans: rows }])
 }
 
@@ -49,7 +49,7 @@ fn filled(outlines: [List<u8>]) -> Text {
     spans = survey.fill(strip.index)
     for y in strip.north..strip.south {
       for x in strip.west..strip.east {
-        is_filled = spans.any(span => span.y == y and span.west <= x < span.east)
+        is_filled = spans.any(span => span.y == y and span.start <= x < span.end)
         picture.push(if is_filled { '#' } else { '.' })
       }
 

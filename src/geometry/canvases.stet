@@ -2,18 +2,30 @@
 
 import ../cells { Cells, Coordinate, Run, cell_at, covers, last_point }
 
-// A column or a row, which may lie a little way off the grid.
-type Line = i32 where -256 <= it <= last_point + 256
+// How far one row of a shape goes beyond the span at its middle. A circle's widest margin is its
+// reach, so a reach above 255 would need a wider type.
+pub type Margin = u8
+
+// One more than any margin, so that no shape goes this far off the grid.
+const overhang = Int(Margin.max_value()) + 1
+
+// A column, which may lie a little way off the grid.
+type Column = i32 where -overhang <= it <= last_point + overhang
 
 // Each row has one open run, from its entry in `wests` to its entry in `easts`, including both. It
 // grows while shapes meet it, and is closed by one that doesn't. So it's quickest to paint from
 // west to east, though any order gives the same cells.
-pub type Canvas { pub readonly north: Int, wests: List<Line>, easts: List<Line>, closed: List<Run> }
+pub type Canvas {
+  pub readonly north: Int,
+  wests: List<Column>,
+  easts: List<Column>,
+  closed: List<Run>,
+}
   claim @wests.size == @easts.size
 
 // These are the ends of an empty run. Any shape's ends replace them.
-const far_east: Line = last_point + 256
-const far_west: Line = -256
+const far_east: Column = i32(last_point + overhang)
+const far_west: Column = i32(-overhang)
 
 pub spec fn Canvas.south(self) -> Int { @north + @wests.size }
 
@@ -42,11 +54,11 @@ pub fn Canvas.new(north: Int, south: Int) -> Canvas {
 }
 
 // A shape has a row for each margin, from `top` on, which goes that far beyond `west` and `east`.
-pub spec fn is_in_shape(x: Int, y: Int, top: Int, west: Int, east: Int, margins: [u8]) -> Bool {
+pub spec fn is_in_shape(x: Int, y: Int, top: Int, west: Int, east: Int, margins: [Margin]) -> Bool {
   0 <= y - top < margins.size and west - margins[y - top] <= x <= east + margins[y - top]
 }
 
-pub fn Canvas.paint(edit self, top: Int, west: Coordinate, east: Coordinate, margins: [u8]) {
+pub fn Canvas.paint(edit self, top: Int, west: Coordinate, east: Coordinate, margins: [Margin]) {
   proved require @north <= top and top + margins.size <= @south() and west <= east
   claim @north == old @north and @south() == (old self).south()
   claim every x: Coordinate, y: Coordinate {
@@ -72,16 +84,22 @@ pub fn Canvas.paint(edit self, top: Int, west: Coordinate, east: Coordinate, mar
   widen(edit @wests[first..end], edit @easts[first..end], west, east, margins)
 }
 
-fn meets(run_west: Line, run_east: Line, west: Coordinate, east: Coordinate, margin: u8) -> Bool {
+fn meets(
+  run_west: Column,
+  run_east: Column,
+  west: Coordinate,
+  east: Coordinate,
+  margin: Margin,
+) -> Bool {
   (run_west <= i32(east) + margin) & (i32(west) - margin <= run_east)
 }
 
 simd fn all_meet(
-  wests: [Line],
-  easts: [Line],
+  wests: [Column],
+  easts: [Column],
   west: Coordinate,
   east: Coordinate,
-  margins: [u8],
+  margins: [Margin],
 ) -> Bool {
   require wests.size == margins.size, easts.size == margins.size
   claim result == every at, margin in margins { meets(wests[at], easts[at], west, east, margin) }
@@ -96,11 +114,11 @@ simd fn all_meet(
 }
 
 simd fn widen(
-  edit wests: [Line],
-  edit easts: [Line],
+  edit wests: [Column],
+  edit easts: [Column],
   west: Coordinate,
   east: Coordinate,
-  margins: [u8],
+  margins: [Margin],
 ) {
   require wests.size == margins.size, easts.size == margins.size
   claim every at, margin in margins {

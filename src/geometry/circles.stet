@@ -1,12 +1,12 @@
 // Finds the ground within reach of an area, by painting a circle around each of its cells.
 
 import ../cells { Cells, Coordinate, Run, cell_at, covers, last_point }
-import ./canvases { Canvas }
+import ./canvases { Canvas, Margin }
 import ./distance { Reach, reaches, square }
 import ./spans { Span, spans_are_as_near, spans_of }
 
 // For each row from `reach` north of a cell to `reach` south, how many columns it reaches each way.
-spec fn is_circle(half_widths: [u8], reach: Int) -> Bool {
+spec fn is_circle(half_widths: [Margin], reach: Int) -> Bool {
   half_widths.size == 2 * reach + 1 and every at, across in half_widths {
     every length: Int {
       (square(length) + square(at - reach) <= reach * reach) == (-across <= length <= across)
@@ -14,24 +14,27 @@ spec fn is_circle(half_widths: [u8], reach: Int) -> Bool {
   }
 }
 
-fn circle(reach: Reach) -> List<u8> {
+// Even the greatest reach fits in a canvas's margins.
+claim every reach: Reach { reach <= Margin.max_value() }
+
+fn circle(reach: Reach) -> List<Margin> {
   claim is_circle(result, reach)
 
-  var half_widths = List<u8>()
+  var half_widths = List<Margin>()
   for rows in -reach..reach + 1 {
     across = (reach * reach - rows * rows).isqrt()
     prove every length: Int {
       (square(length) + square(rows) <= reach * reach) == (-across <= length <= across)
     }
 
-    half_widths.push(u8(across))
+    half_widths.push(Margin(across))
   }
 
   half_widths
 }
 
 // Spans are taken this many rows at a time, so the rows between distant ones cost nothing.
-const batch_size = 1024
+const rows_per_batch = 1024
 
 // The cells of the grid that are within reach of `area`, including its own.
 pub fn around(area: Cells, reach: Reach) -> Cells {
@@ -47,7 +50,7 @@ pub fn around(area: Cells, reach: Reach) -> Cells {
     }
 
     var end = done + 1
-    while end < spans.size and spans[end].y < spans[done].y + batch_size { end += 1 }
+    while end < spans.size and spans[end].y < spans[done].y + rows_per_batch { end += 1 }
     runs.extend(around_spans(spans[done..end], reach).runs)
     done = end
   }
@@ -88,7 +91,7 @@ fn around_spans(spans: [Span], reach: Reach) -> Cells {
   canvas.finish()
 }
 
-proof fn circle_fits(span: Span, half_widths: [u8], reach: Int) {
+proof fn circle_fits(span: Span, half_widths: [Margin], reach: Int) {
   require is_circle(half_widths, reach), reach >= 0
   claim every x: Int, y: Int {
     canvases.is_in_shape(x, y, span.y - reach, span.west, span.east, half_widths)

@@ -22,7 +22,7 @@ test "nothing lies beyond the grid, and no row runs on into the next" {
 }
 
 test "the surroundings of many cells are those of each, counted once" {
-  column = List.filled_by(3 * batch_size, at => (9, 9 + 2 * at))
+  column = List.filled_by(3 * rows_per_batch, at => (9, 9 + 2 * at))
   expect around(cells_at(column), 1).area() == 4 * column.size + 1
 }
 

@@ -116,6 +116,10 @@ fn first_half_size(spans: [PatchSpan]) -> Size {
   claim 0 < result < spans.size
 
   (first, last) = (spans[0].z_order(), spans[spans.size - 1].z_order())
+
+  // The spans are sorted, so they all agree above the highest bit where `first` and `last` differ.
+  // That bit is set in just one of a span's two exclusive-ors, and so decides which is greater. The
+  // test holds for the spans that have a 0 there, as `first` does.
   size = spans.partition_point(each => (each.z_order() ^ first) < (each.z_order() ^ last))
   if 0 < size < spans.size { size } else { spans.size / 2 }
 }
