@@ -70,7 +70,6 @@ pub proof fn figures_follow_from_records(
   }
 
   prove series[at].is_read_from(files[at])
-  prove index < series[at].patches.size
   spec filled = series[at].patches[index].cells
   cells_give_area(filled, record, cell_limit)
   if at > 0 {

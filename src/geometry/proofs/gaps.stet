@@ -41,8 +41,10 @@ pub proof fn gap_is_at_least(first: Span, second: Span, across: Int, down: Int) 
   require 0 <= down <= max(second.y - first.y, first.y - second.y)
   claim across * across + down * down <= first.squared_gap(second)
 
-  // Neither side of the triangle is shorter.
+  // The gap is no shorter from west to east.
   squares_grow(across, max(max(second.west - first.east, first.west - second.east), 0))
+
+  // Nor is it from north to south.
   squares_grow(down, second.y - first.y)
 }
 
