@@ -1,11 +1,15 @@
 # Beetle Patch Outline Reader
-`beetle` reads yearly surveys of beetle-killed forest, in which each patch is a starting point and
-packed steps. It reports each patch's area, islands, new damage and ancestry. It takes over from the
-C reader in legacy/, and on every run it compares its cells with that reader's and has the old
-writer trace them again. legacy/outline.h describes the file format.
+`beetle` is for foresters who map beetle-killed trees each year. It compares their surveys, and reports
+how large each patch of dead trees is, how much of it is new, and which earlier patches it came from.
 
-Build it with `stet release -o out/beetle`, which needs a C compiler. Then:
+It takes over from an older C reader, which is in legacy/ with the writer that makes the survey files.
+On every run, it checks its own reading against both of them.
 
+## Running it
+Build the program, which needs a C compiler. Then make two surveys from the maps in examples/, and
+compare them:
+
+    stet release -o out/beetle
     out/beetle trace 2023 examples/2023.txt > out/2023.bpo
     out/beetle trace 2024 examples/2024.txt > out/2024.bpo
     out/beetle report out/2023.bpo out/2024.bpo
@@ -25,21 +29,58 @@ order. This one ends:
     2023 #4 has no descendant. Cells found healthy: 1 of 1
     The old reader and writer agree.
 
-A damaged cell is *new* if it was surveyed and healthy last year, *lasting* if it was damaged when it
-was last seen, and otherwise *undated*. `ancestry` lists a patch's parents in the survey before, and
-`since` names its earliest ancestor. `islands` counts the patch's holes that hold ground which was
-surveyed and is healthy, and gives the area of that ground.
+To copy the program elsewhere, copy the folder `beetle.foreign` along with it. It won't start unless
+that folder is beside it.
 
-## Repeated outlines
-An outline *repeats* an earlier one of its patch or block if it has the same start and steps. Two
-copies cancel each other, so each repeat is listed, and names the first copy:
+## What a survey holds
+The forest is a grid of square *cells*. A survey file has a year and a list of numbered *records*. Each
+record is either a *block* of ground that was surveyed, or a *patch* of damage.
 
-    Problem: patch 1: outline 2, from (10, 10), repeats outline 1
+A record is drawn with *outlines*, each of which is a starting point followed by steps north, south,
+east and west. Its cells are those inside an odd number of its outlines, so one outline inside another
+makes a hole. legacy/outline.h describes the file's bytes.
 
-The record's cells stay as they are, but the rectangle around that outline, and one cell beyond, is
-*in doubt*, so none of it is called healthy. A record that's left out has only its bad outlines listed.
-**Only exact copies are noticed.** One that starts elsewhere or runs the other way still erases its
-ground, with no warning.
+A cell is *damaged* if it's in a patch. It's *healthy* if it's in a block and in no patch, unless a
+faulty outline nearby puts it *in doubt*, as "Problems in a survey" explains.
+
+## Reading the report
+The report has a section for each survey, with a row for each patch. A damaged cell is *new* if it was
+surveyed and healthy last year, *lasting* if it was damaged when it was last seen, and otherwise
+*undated*. `islands` counts the patch's holes that hold healthy ground, and gives the area of that ground.
+
+A patch's *parents* are the patches of the survey before that share a cell with it, and it's their
+*child*. `since` names its earliest ancestor. `ancestry` lists its parents, after one of these labels:
+
+| Label | Meaning |
+|-|-|
+| `new outbreak` | It has no parent, and all of its cells are new. |
+| `seen again` | It has no parent, and has a lasting cell. |
+| `first seen` | It has no parent and no lasting cell, and some of its cells are undated. |
+| `continues` | It's the only child of its only parent, and has no new cells. |
+| `spread from` | It's the only child of its only parent, and has new cells. |
+| `split from` | It has one parent, which has another child. |
+| `merged from` | It has several parents, and is the only child of each. |
+| `split and merged from` | It has several parents, and one of them has another child. |
+
+The option `--reach` adds `near` and `source unknown`, as "Following a moving front" explains. Below the
+rows, each patch of the survey before that has no child gets a line, which says how much of it is now healthy.
+
+## Problems in a survey
+A survey with faulty records is still reported, with a line for each problem:
+
+    Problem: patch 1 is left out: outline 2, from (1, 1), doesn't close, but ends at (2, 1)
+    Problem: patch 2: outline 2, from (10, 10), repeats outline 1
+    Problem: patch 3 encloses no cells
+    Problem: patches 4 and 5 overlap in 1 cell
+
+An outline is *bad* if it doesn't close, or leaves the grid. Its whole record is then *left out*, which
+means that it has no cells. If that record is a patch, the rectangle around each of its outlines, and
+one cell beyond, is in doubt, so none of that ground is called healthy.
+
+An outline *repeats* an earlier one of its record if it has the same start and steps. Two copies cancel
+each other, so each repeat is listed, and names the first copy. The record's cells stay as they are, but
+the rectangle around that outline, and one cell beyond, is in doubt. A record that's left out has only
+its bad outlines listed.
 
 ## Looking back past a cloud
 A survey *saw* a cell if it shows it as damaged or as healthy. It didn't see other ground, whether
@@ -56,7 +97,7 @@ by cell, in each patch's row and in the `Damaged:` line.
 
 **Looking back never makes a cell new,** since the beetles may have come while the ground was hidden.
 
-A patch with a lasting cell and no parent reads `seen again`, with a reach or without. If one row was
+A patch with a lasting cell and no parent reads `seen again`. If one row of cells was
 mapped as `111.?` in 2022, `.????` in 2023 and `11111` in 2024, the report ends:
 
     Survey 2024, compared with 2023
@@ -65,12 +106,11 @@ mapped as `111.?` in 2022, `.????` in 2023 and `11111` in 2024, the report ends:
        #1     5    1        2        2  0        2024 #1  seen again
     The old reader and writer agree.
 
-Its `since` is still itself, because parents come from the survey before alone, and a patch with a
-lasting cell has no source.
+Its `since` is still itself, because parents come from the survey before alone.
 
 ## Following a moving front
 This year's patch often lies beside last year's and shares no cell with it. `--reach N` looks up to N
-cells away, where N is a whole number from 1 to 200:
+cells away. N is called the *reach*, and is a whole number from 1 to 200:
 
     out/beetle report --reach 2 out/2023.bpo out/2024.bpo
 
@@ -112,12 +152,23 @@ cells. So cells that share an edge are 1 apart, and cells that touch at a corner
 | 2 | A file or an argument can't be used. Nothing is reported. |
 | 3 | The output couldn't be written. |
 | 4 | The old code disagrees with the new. The report says where, and gives the new reader's figures. |
+| 101 | The program panicked, as it does if the C code's process is killed. Nothing is reported. |
 | 141 | The output went to a pipe that was closed early, as by `head`. There's no message. |
 
 ## Limits
-- **Old damage beyond a badly cut outline's rectangle can be called new.** A patch with a bad outline
-  is left out, and only the rectangle around each of its outlines, and one cell beyond, is in doubt.
-  If just the west side of a 10 by 10 patch was stored, 90 of its cells are called new the next year.
+- **A badly cut outline can make old damage look healthy, and then new.** Only the ground around what
+  was stored is in doubt. If just the west side of a 10 by 10 patch was stored, 90 of its cells are
+  found healthy that year, and are called new the next.
+- **Only exact copies of an outline are noticed.** One that starts elsewhere or runs the other way still
+  erases its ground, with no warning.
+- **Enclosing no cells doesn't itself put ground in doubt.** If a patch's outline has lost all of its
+  steps, that's listed as a problem, but its old ground is found healthy and can be a `new outbreak` the
+  next year. A block that encloses no cells isn't listed for that at all.
+- **After a missing year, a patch `continues` however much it grew.** Nothing is called new then, so
+  nothing is said to have spread.
+- **A strip of cloud can make a split, and then a merge.** A patch that's mapped as two, because its
+  middle was hidden, reads `split from` that year and `merged from` the next. Nothing says that the gap
+  wasn't seen.
 - **Every overlapping pair of patches gets a line.** A faulty file with 3,000 patches on one spot gives
   4.5 million lines, and takes 630 MB.
 - **A hundred or so records that each go round most of the grid take minutes.** In each row, the old
@@ -148,7 +199,7 @@ the surveys and the reach to that calculation, and putting its answers into word
 - **Area.** A patch's cells are exactly those inside an odd number of its outlines, so an island's
   are excluded. Its area is the count of those cells. A survey's total counts each damaged cell once.
 - **Bad outlines.** A patch or block is left out, and has no cells, exactly when one of its outlines
-  fails to close or leaves the grid. A patch that's left out puts ground *in doubt*: the rectangle
+  fails to close or leaves the grid. A patch that's left out puts ground in doubt: the rectangle
   around each of its outlines, and one cell beyond. So does a repeated outline of a patch or block that
   isn't left out. No other ground is in doubt, and a survey's healthy ground has none that is.
 - **New damage.** A cell is counted as new exactly when it's damaged now, the survey before is from
@@ -202,3 +253,16 @@ those files too. Each is tried without a reach and with five. That covers:
 Examples cover the rest: the report's wording and layout, refusals and the other exit codes, noticing
 a disagreement with the old code, `trace`, and surveys as large as the grid. None of the C code is
 proved. It runs in a sandbox.
+
+## Where the code is
+| In src/ | Its job |
+|-|-|
+| main | Reads the files and prints the report. |
+| format, outlines, regions, surveys | Turn a file into sets of cells, which cells.stet defines. |
+| history | Works out each year's findings, with ancestry, islands, sightings, sources and spread. |
+| origins | Chooses each patch's label. |
+| geometry/ | Measures distances and directions, for `--reach`. |
+| problems, report | Put the findings into words. |
+| crosscheck, maps | Call the old code, through legacy.stet, legacy.c and strips.c. |
+| rules, specs/, proofs/ | State and prove claims, and never run. |
+| scenes/ | Tests the whole command, by subject. The scripts in test/ try large inputs. |
