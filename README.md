@@ -63,7 +63,8 @@ A patch's *parents* are the patches of the survey before that share a cell with 
 | `split and merged from` | It has several parents, and one of them has another child. |
 
 The option `--reach` adds `near` and `source unknown`, as "Following a moving front" explains. Below the
-rows, each patch of the survey before that has no child gets a line, which says how much of it is now healthy.
+rows, each patch of the survey before that has no child gets a line, which says how much of it was
+found healthy.
 
 ## Problems in a survey
 A survey with faulty records is still reported, with a line for each problem:
@@ -143,6 +144,8 @@ cells. So cells that share an edge are 1 apart, and cells that touch at a corner
   It's only printed if the survey before is from the previous year.
 - `At risk` counts the healthy cells within reach of this survey's damage, islands included. That's
   the forest to inspect next.
+
+A reach changes no area, island, parent or problem, and no count of new, lasting or undated cells.
 
 ## Exit codes
 | Exit code | Meaning |
